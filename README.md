@@ -1,0 +1,2 @@
+# serial
+Writes padded, grouped serial numbers straight into a ticket press's print buffers.

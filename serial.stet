@@ -1,0 +1,3 @@
+// Writes padded, grouped serial numbers straight into a print buffer.
+
+pub module
