@@ -9,10 +9,13 @@ pub type Count = Int where 1 <= it <= max_count
 
 const powers_of_ten: [u64; max_count] = arrays.filled_by(exponent => u64(10).pow(exponent))
 
+// The text of 00 to 99, with the first character in the low byte.
+const pairs: [u16; 100] = arrays.filled_by(n => u16(('0' + n / 10) + ('0' + n % 10) * 256))
+
 // Returns how many digits a number has. Zero has one.
 pub inline fn count(number: u64) -> Count {
-  tested claim number < ten_to(result)
-  tested claim result == 1 or number >= ten_to(result - 1)
+  tested claim drop_digits(number, result) == 0
+  tested claim result == 1 or drop_digits(number, result - 1) > 0
 
   // Setting the lowest bit gives zero its digit, and takes no other number to a power of ten.
   odd = number | 1
@@ -22,6 +25,82 @@ pub inline fn count(number: u64) -> Count {
   estimate + Int(odd >= powers_of_ten[estimate])
 }
 
-spec fn ten_to(exponent: Int) -> Int {
-  if exponent <= 0 { 1 } else { 10 * ten_to(exponent - 1) }
+// Fills `run` with a number's last digits, and with leading zeros if it has too few. Returns the
+// number that the other digits make.
+pub inline fn write(edit run: [u8], number: u64) -> u64 {
+  tested claim result == drop_digits(number, run.size)
+  tested claim every i, digit in run { digit == '0' + drop_digits(number, run.size - 1 - i) % 10 }
+
+  // Each pass takes two pairs, so that it waits for only one wide multiplication.
+  var rest = number, end = run.size
+  while end >= 4 {
+    above = over_10_000(rest)
+    (high, low) = split_in_pairs(rest - above * 10_000)
+    run.store_le16(end - 2, pairs[low])
+    run.store_le16(end - 4, pairs[high])
+    rest = above
+    end -= 4
+  }
+
+  match end {
+    3 => {
+      above = over_1000(rest)
+      (high, low) = split_in_pairs(rest - above * 1000)
+      run.store_le16(1, pairs[low])
+      run[0] = '0' + u8(high)
+      above
+    }
+    2 => {
+      above = over_100(rest)
+      run.store_le16(0, pairs[rest - above * 100])
+      above
+    }
+    1 => {
+      above = over_10(rest)
+      run[0] = '0' + u8(rest - above * 10)
+      above
+    }
+    else => rest
+  }
+}
+
+// Each of these multiplies by a reciprocal: a power of two over the divisor, rounded up. For 100
+// and 1000, no 64-bit reciprocal is precise enough until the divisor's factors of two have been
+// shifted out.
+
+inline fn over_10(number: u64) -> u64 {
+  claim result == number / 10
+
+  number.mul_high(0xcccc_cccc_cccc_cccd) >> 3  // 2^67 / 10
+}
+
+inline fn over_100(number: u64) -> u64 {
+  claim result == number / 100
+
+  (number >> 2).mul_high(0x28f5_c28f_5c28_f5c3) >> 2  // 2^66 / 25
+}
+
+inline fn over_1000(number: u64) -> u64 {
+  claim result == number / 1000
+
+  (number >> 3).mul_high(0x20c4_9ba5_e353_f7cf) >> 4  // 2^68 / 125
+}
+
+inline fn over_10_000(number: u64) -> u64 {
+  claim result == number / 10_000
+
+  number.mul_high(0x346d_c5d6_3886_594b) >> 11  // 2^75 / 10,000
+}
+
+inline fn split_in_pairs(number: u64) -> (u64, u64) {
+  require number < 10_000
+  claim result == (number / 100, number % 100)
+
+  high = (number * 5243) >> 19  // 2^19 / 100
+  (high, number - high * 100)
+}
+
+// What's left of a number after dividing it by ten, so many times.
+spec fn drop_digits(number: Int, times: Int) -> Int {
+  if times <= 0 or number == 0 { number } else { drop_digits(number / 10, times - 1) }
 }

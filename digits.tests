@@ -12,3 +12,32 @@ test count {
 test "the count is right on either side of every power of ten and of two" {
   for number in plain.edge_numbers() { expect count(number) == plain.decimal(number).size }
 }
+
+fn expect_plain_digits(number: u64, size: Size) {
+  var text = List<u8>(), rest = number
+  for _ in 0..size {
+    text.insert(0, '0' + u8(rest % 10))
+    rest /= 10
+  }
+
+  var run = List.filled(size, u8('?'))
+  expect write(edit run, number) == rest
+  expect run == text
+}
+
+test "the edge numbers are written right in a run of any size" {
+  for number in plain.edge_numbers() {
+    for size in 0..=24 { expect_plain_digits(number, size) }
+  }
+}
+
+test "every four digits are written right" {
+  for number in 0..10_000 { expect_plain_digits(u64(number), 4) }
+}
+
+// A reciprocal that's too coarse goes wrong first just below a large multiple of its divisor.
+test "the largest numbers are written right" {
+  for below in 0..=10_000 {
+    for size in 1..=4 { expect_plain_digits(u64.max_value() - u64(below), size) }
+  }
+}
