@@ -18,3 +18,24 @@ pub fn edge_numbers() -> List<u64> {
   for power in powers { numbers.extend([power - 1, power, power + 1]) }
   numbers
 }
+
+// The choices that a caller makes for a format.
+pub data Style { min_digits: u8, fill: u8, is_left_aligned: Bool }
+
+// A number's text, before it's placed in a field.
+pub fn text(style: Style, number: u64) -> List<u8> {
+  var padded = decimal(number)
+  while padded.size < style.min_digits { padded.insert(0, '0') }
+  padded
+}
+
+// What a field of this size should hold, or none if the number should be refused.
+pub fn field(style: Style, number: u64, size: Size) -> List<u8>? {
+  var bytes = text(style, number)
+  if bytes.size > size { return none }
+  while bytes.size < size {
+    if style.is_left_aligned { bytes.push(style.fill) } else { bytes.insert(0, style.fill) }
+  }
+
+  bytes
+}

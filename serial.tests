@@ -1,0 +1,89 @@
+import ./plain
+
+fn written(format: Format, number: u64, size: Size) -> Text {
+  var field = List.filled(size, u8('?'))
+  format.write(edit field, number)
+  field.utf8_lossy()
+}
+
+test "a number is padded with zeros, and then with the fill" {
+  expect written(Format(), 0, 1) == "0"
+  expect written(Format(), 42, 5) == "   42"
+  expect written(Format(min_digits: 4), 42, 5) == " 0042"
+  expect written(Format(min_digits: 4), 12_345, 5) == "12345"
+  expect written(Format(min_digits: 3, fill: '*', align: :left), 42, 5) == "042**"
+  expect written(Format(), u64.max_value(), 20) == "18446744073709551615"
+}
+
+test "zero always has a digit" {
+  expect written(Format(min_digits: 0), 0, 2) == " 0"
+  expect written(Format(min_digits: 0), 0, 0) fails TooNarrow { needed: 1, available: 0 }
+}
+
+test "a number that won't fit is refused, even if only its zeros are in the way" {
+  expect written(Format(), 1000, 3) fails TooNarrow { needed: 4, available: 3 }
+  expect written(Format(min_digits: 6), 7, 5) fails TooNarrow { needed: 6, available: 5 }
+  expect "{TooNarrow { needed: 6, available: 5 }}"
+    == "the number needs 6 bytes, and its field has 5"
+}
+
+test "a digit can't be a mark" {
+  for byte in 0..256 { expect (Mark.of(u8(byte)) is none) == (48 <= byte <= 57) }
+}
+
+// Writes a number in the middle of a buffer, and compares the whole buffer with the plain
+// version's.
+fn expect_plain_field(style: plain.Style, number: u64, size: Size) {
+  format = Format(
+    min_digits: style.min_digits,
+    fill: style.fill,
+    align: if style.is_left_aligned { :left } else { :right },
+  )
+
+  needed = plain.text(style, number).size
+  expect format.width(number) == needed
+
+  before = List.filled_by(size + 16, i => u8(200 + i % 50))
+  var buffer = copy before
+  if plain.field(style, number, size) is some(field) {
+    format.write(edit buffer[8..8 + size], number)
+    expect buffer == concat([before[..8], field, before[8 + size..]])
+  } else {
+    expect format.write(edit buffer[8..8 + size], number) fails TooNarrow {
+      needed,
+      available: size,
+    }
+
+    expect buffer == before
+  }
+}
+
+// Tries a field that's one byte short, one that's just right, and one with room to spare.
+fn expect_plain_fields(style: plain.Style, number: u64) {
+  needed = plain.text(style, number).size
+  for size in [needed - 1, needed, needed + 3] { expect_plain_field(style, number, size) }
+}
+
+test "the edge numbers match the plain version" {
+  style = plain.Style { min_digits: each(1, 7, 23), fill: '*', is_left_aligned: each(false, true) }
+  for number in plain.edge_numbers() { expect_plain_fields(style, number) }
+}
+
+type Shift = Int where 0 <= it < 64
+
+// Generated numbers lean toward small ones and the ends of ranges, so this mixes their bits, and
+// then shifts them to any length.
+fn scattered(seed: u64, shift: Shift) -> u64 { (seed *% 0x9e37_79b9_7f4a_7c15) >> shift }
+
+test "any format, number and field match the plain version" (
+  min_digits: u8,
+  fill: Mark,
+  is_left_aligned: Bool,
+  seed: u64,
+  shift: Shift,
+  size: u8,
+) {
+  style = plain.Style { min_digits, fill, is_left_aligned }
+  expect_plain_field(style, scattered(seed, shift), size)
+  expect_plain_fields(style, scattered(seed, shift))
+}
