@@ -19,14 +19,26 @@ pub fn edge_numbers() -> List<u64> {
   numbers
 }
 
-// The choices that a caller makes for a format.
-pub data Style { min_digits: u8, fill: u8, is_left_aligned: Bool }
+// The choices that a caller makes for a format. A `group_size` of 0 means no groups.
+pub data Style { min_digits: u8, group_size: u8, separator: u8, fill: u8, is_left_aligned: Bool }
 
 // A number's text, before it's placed in a field.
 pub fn text(style: Style, number: u64) -> List<u8> {
   var padded = decimal(number)
   while padded.size < style.min_digits { padded.insert(0, '0') }
-  padded
+
+  var grouped = List<u8>(), in_group = 0
+  for digit in reverse padded {
+    if style.group_size > 0 and in_group == style.group_size {
+      grouped.insert(0, style.separator)
+      in_group = 0
+    }
+
+    grouped.insert(0, digit)
+    in_group += 1
+  }
+
+  grouped
 }
 
 // What a field of this size should hold, or none if the number should be refused.

@@ -2,6 +2,7 @@
 
 pub module
 
+import arrays
 import ./digits
 
 // A byte that's printed beside the digits. It can't be a digit, or the ticket would show another
@@ -10,6 +11,10 @@ pub type Mark = u8 where not it.is_digit(), "can't be a digit"
 
 // Which end of a field the number goes to, if there's room to spare.
 pub type Align = left | right
+
+// Puts `separator` between groups of `size` digits, which are counted from the right.
+pub data Groups { size: GroupSize = 3, separator: Mark = ',' }
+pub type GroupSize = Size where it >= 1
 
 // A number needs more bytes than its field has.
 pub data TooNarrow { needed: Int, available: Size }
@@ -21,16 +26,34 @@ pub TooNarrow is Shown {
 }
 
 // How serials are printed. Make one, as a constant if you can, and use it for every ticket.
-pub type Format { min_digits: Size, fill: Mark, align: Align }
+pub type Format {
+  groups: Groups?,
+  fill: Mark,
+  align: Align,
 
-// A number gets leading zeros until it has `min_digits` digits, and the rest of its field is set to
-// `fill`.
-pub fn Format.new(min_digits: Size = 1, fill: Mark = ' ', align: Align = :right) -> Format {
-  Format { min_digits, fill, align }
+  // The bytes that a number of 1 to 20 digits takes, with its zeros and separators. Counting
+  // separators takes a division, so it's done once here, and not for each ticket.
+  widths: [Int; digits.max_count],
+}
+
+// A number gets leading zeros until it has `min_digits` digits. Those are grouped along with its
+// own, and the rest of its field is set to `fill`.
+pub fn Format.new(
+  min_digits: Size = 1,
+  groups: Groups? = none,
+  fill: Mark = ' ',
+  align: Align = :right,
+) -> Format {
+  widths: [Int; digits.max_count] = arrays.filled_by(i => {
+    count = max(i + 1, min_digits)
+    if groups is some(g) { count + (count - 1) / g.size } else { count }
+  })
+
+  Format { groups, fill, align, widths }
 }
 
 // Returns the size of the narrowest field that a number fits in.
-pub fn Format.width(self, number: u64) -> Size { max(digits.count(number), @min_digits) }
+pub fn Format.width(self, number: u64) -> Int { @widths[digits.count(number) - 1] }
 
 // Writes a number over the whole of `field`, which is usually a slice of a larger buffer. If the
 // number won't fit, it fails and changes nothing.
@@ -48,5 +71,21 @@ pub fn Format.write(self, edit field: [u8], number: u64) fails TooNarrow {
 
   field[..start].fill(@fill)
   field[start + width..].fill(@fill)
-  _ = digits.write(edit field[start..start + width], number)
+  edit text = field[start..start + width]
+  match @groups {
+    none => _ = digits.write(edit text, number)
+    some(groups) => write_grouped(edit text, number, groups)
+  }
+}
+
+// Fills `text` with groups from the right. The leftmost takes the room that's left.
+inline fn write_grouped(edit text: [u8], number: u64, groups: Groups) {
+  var rest = number, end = text.size
+  while end > groups.size {
+    rest = digits.write(edit text[end - groups.size..end], rest)
+    end -= groups.size + 1
+    text[end] = groups.separator
+  }
+
+  _ = digits.write(edit text[..end], rest)
 }

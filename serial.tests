@@ -15,6 +15,31 @@ test "a number is padded with zeros, and then with the fill" {
   expect written(Format(), u64.max_value(), 20) == "18446744073709551615"
 }
 
+test "groups are counted from the right" {
+  thousands = Format(groups: Groups {})
+  expect written(thousands, 999, 5) == "  999"
+  expect written(thousands, 1000, 5) == "1,000"
+  expect written(thousands, 100_000, 8) == " 100,000"
+  expect written(thousands, u64.max_value(), 26) == "18,446,744,073,709,551,615"
+  expect written(Format(groups: Groups { size: 1, separator: '.' }), 123, 5) == "1.2.3"
+}
+
+test "leading zeros are grouped too" {
+  expect written(Format(min_digits: 8, groups: Groups { size: 4, separator: '-' }), 42, 9)
+    == "0000-0042"
+  expect written(Format(min_digits: 6, groups: Groups {}), 42, 8) == " 000,042"
+}
+
+test "a number is refused if only a separator is in the way" {
+  expect written(Format(groups: Groups {}), 1000, 4) fails TooNarrow { needed: 5, available: 4 }
+}
+
+test "the largest settings don't overflow" {
+  endless = Format(min_digits: 1 << 56, groups: Groups { size: 1 })
+  expect written(endless, 7, 9) fails TooNarrow { needed: 0x1ff_ffff_ffff_ffff, available: 9 }
+  expect written(Format(groups: Groups { size: 1 << 56 }), 1234, 5) == " 1234"
+}
+
 test "zero always has a digit" {
   expect written(Format(min_digits: 0), 0, 2) == " 0"
   expect written(Format(min_digits: 0), 0, 0) fails TooNarrow { needed: 1, available: 0 }
@@ -36,6 +61,11 @@ test "a digit can't be a mark" {
 fn expect_plain_field(style: plain.Style, number: u64, size: Size) {
   format = Format(
     min_digits: style.min_digits,
+    groups: if style.group_size == 0 {
+      none
+    } else {
+      Groups { size: style.group_size, separator: style.separator }
+    },
     fill: style.fill,
     align: if style.is_left_aligned { :left } else { :right },
   )
@@ -65,7 +95,14 @@ fn expect_plain_fields(style: plain.Style, number: u64) {
 }
 
 test "the edge numbers match the plain version" {
-  style = plain.Style { min_digits: each(1, 7, 23), fill: '*', is_left_aligned: each(false, true) }
+  style = plain.Style {
+    min_digits: each(1, 7, 23),
+    group_size: each(0, 1, 2, 3, 4, 5, 8, 19, 20),
+    separator: '-',
+    fill: '*',
+    is_left_aligned: each(false, true),
+  }
+
   for number in plain.edge_numbers() { expect_plain_fields(style, number) }
 }
 
@@ -77,13 +114,29 @@ fn scattered(seed: u64, shift: Shift) -> u64 { (seed *% 0x9e37_79b9_7f4a_7c15) >
 
 test "any format, number and field match the plain version" (
   min_digits: u8,
+  group_size: u8,
+  separator: Mark,
   fill: Mark,
   is_left_aligned: Bool,
   seed: u64,
   shift: Shift,
   size: u8,
 ) {
-  style = plain.Style { min_digits, fill, is_left_aligned }
+  style = plain.Style { min_digits, group_size, separator, fill, is_left_aligned }
   expect_plain_field(style, scattered(seed, shift), size)
   expect_plain_fields(style, scattered(seed, shift))
+}
+
+// This doesn't use the plain version, in case that shares a mistake with the package.
+test "whatever the format, a ticket's digits read back as its number" (
+  min_digits: u8,
+  groups: Groups?,
+  fill: Mark,
+  align: Align,
+  seed: u64,
+  shift: Shift,
+) {
+  var field = [u8('9'); 512]
+  Format(min_digits, groups, fill, align).write(edit field, scattered(seed, shift))
+  expect field.filter(byte => byte.is_digit()).to_u64() == scattered(seed, shift)
 }
