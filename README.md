@@ -1,2 +1,2 @@
-# serial
+# numbering
 Writes padded, grouped serial numbers straight into a ticket press's print buffers.
