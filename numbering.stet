@@ -20,7 +20,7 @@ pub type GroupSize = Size where it >= 1
 pub data TooNarrow { needed: Int, available: Size }
 
 pub TooNarrow is Shown {
-  fn text(self) -> Text {
+  fn text(self) -> LogLine {
     "the number needs {@needed} bytes, and its field has {@available}"
   }
 }
