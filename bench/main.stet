@@ -1,0 +1,39 @@
+// Times 50 million serials in each of several formats, written into a sheet of 64 fields.
+import hint
+import numbering { Format, Groups }
+
+const serials = 50_000_000
+const fields = 64
+
+// It's kept out of line so that the format is only known at run time, which is the slower case.
+fn time(name: Str, format: Format, field_size: Size, number_at: fn(u64) -> u64) {
+  hint.no_inline()
+  var sheet = List.filled(fields * field_size, u8(' '))
+  start = Clock.monotonic()
+  for i in 0..serials {
+    at = i % fields * field_size
+    format.write(edit sheet[at..at + field_size], number_at(u64(i)))
+  }
+
+  elapsed = Clock.monotonic() - start
+  each_ns = elapsed.float_seconds() * 1e9 / F64(serials)
+  sample = sheet[..field_size].utf8_lossy()
+  Console.print("{name.pad_end(14)}{each_ns.to_fixed(1).pad_start(5)} ns each  [{sample}]")
+}
+
+fn main() {
+  thousands = Format(groups: Groups {})
+  time("zero-padded", Format(min_digits: 8), 8, i => i)
+  time("space-padded", Format(), 12, i => i)
+  time("thousands", thousands, 12, i => i)
+  time("fours", Format(min_digits: 8, groups: Groups { size: 4, separator: '-' }), 9, i => i)
+  time("twos", Format(groups: Groups { size: 2, separator: ' ' }), 12, i => i)
+  time("largest", Format(), 20, i => u64.max_value() - i)
+  time("largest, 1000s", thousands, 26, i => u64.max_value() - i)
+
+  // The lengths are in no order here, so the processor can't predict them.
+  time("any length", thousands, 26, i => {
+    mixed = (i *% 0x9e37_79b9_7f4a_7c15).swap_bytes() *% 0x9e37_79b9_7f4a_7c15
+    mixed >> Int(mixed >> 20 & 63)
+  })
+}
