@@ -64,27 +64,54 @@ pub fn Format.write(self, edit field: [u8], number: u64) fails TooNarrow {
   width = @width(number)
   if width > field.size { fail TooNarrow { needed: width, available: field.size } }
 
-  start = match @align {
-    :left => 0
-    :right => field.size - width
+  spare = field.size - width
+  (start, pad_start) = match @align {
+    :left => (0, width)
+    :right => (spare, 0)
   }
 
-  field[..start].fill(@fill)
-  field[start + width..].fill(@fill)
+  pad(edit field[pad_start..pad_start + spare], @fill)
   edit text = field[start..start + width]
+
+  // The usual sizes are literals, so that each gets its own copy of the loop with no tests of size.
   match @groups {
     none => _ = digits.write(edit text, number)
-    some(groups) => write_grouped(edit text, number, groups)
+    some(Groups { size: 3, separator }) => write_grouped(edit text, number, 3, separator)
+    some(Groups { size: 4, separator }) => write_grouped(edit text, number, 4, separator)
+    some(Groups { size, separator }) => write_grouped(edit text, number, size, separator)
+  }
+}
+
+// Does what `gap.fill(mark)` does. Most gaps are a few bytes, and for those, stores that overlap
+// are faster than a call.
+inline fn pad(edit gap: [u8], mark: u8) {
+  marks = u64(mark) * 0x0101_0101_0101_0101
+  match gap.size {
+    0 => {}
+    1..=3 => {
+      gap[0] = mark
+      gap[gap.size >> 1] = mark
+      gap[gap.size - 1] = mark
+    }
+    4..=7 => {
+      gap.store_le32(0, u32.wrap(marks))
+      gap.store_le32(gap.size - 4, u32.wrap(marks))
+    }
+    8..=16 => {
+      gap.store_le64(0, marks)
+      gap.store_le64(gap.size - 8, marks)
+    }
+    else => gap.fill(mark)
   }
 }
 
 // Fills `text` with groups from the right. The leftmost takes the room that's left.
-inline fn write_grouped(edit text: [u8], number: u64, groups: Groups) {
+inline fn write_grouped(edit text: [u8], number: u64, size: GroupSize, separator: u8) {
   var rest = number, end = text.size
-  while end > groups.size {
-    rest = digits.write(edit text[end - groups.size..end], rest)
-    end -= groups.size + 1
-    text[end] = groups.separator
+  while end > size {
+    rest = digits.write(edit text[end - size..end], rest)
+    end -= size + 1
+    text[end] = separator
   }
 
   _ = digits.write(edit text[..end], rest)

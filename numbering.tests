@@ -106,6 +106,18 @@ test "the edge numbers match the plain version" {
   for number in plain.edge_numbers() { expect_plain_fields(style, number) }
 }
 
+test "a gap of any size is filled, and no further" {
+  style = plain.Style {
+    min_digits: 1,
+    group_size: 0,
+    separator: ',',
+    fill: each('*', 0, 255),
+    is_left_aligned: each(false, true),
+  }
+
+  for gap in 0..=40 { expect_plain_field(style, 42, 2 + gap) }
+}
+
 type Shift = Int where 0 <= it < 64
 
 // Generated numbers lean toward small ones and the ends of ranges, so this mixes their bits, and
