@@ -14,8 +14,15 @@ const pairs: [u16; 100] = arrays.filled_by(n => u16(('0' + n / 10) + ('0' + n % 
 
 // Returns how many digits a number has. Zero has one.
 pub inline fn count(number: u64) -> Count {
-  tested claim drop_digits(number, result) == 0
-  tested claim result == 1 or drop_digits(number, result - 1) > 0
+  claim drop_digits(number, result) == 0 by {
+    cases result
+    unfold drop_digits(number, result) 21
+  }
+
+  claim result == 1 or drop_digits(number, result - 1) > 0 by {
+    cases result
+    unfold drop_digits(number, result - 1) 21
+  }
 
   // Setting the lowest bit gives zero its digit, and takes no other number to a power of ten.
   odd = number | 1
@@ -28,31 +35,42 @@ pub inline fn count(number: u64) -> Count {
 // Fills `run` with a number's last digits, and with leading zeros if it has too few. Returns the
 // number that the other digits make.
 pub inline fn write(edit run: [u8], number: u64) -> u64 {
-  tested claim result == drop_digits(number, run.size)
-  tested claim every i, digit in run { digit == '0' + drop_digits(number, run.size - 1 - i) % 10 }
+  claim result == drop_digits(number, run.size)
+  claim every i, digit in run { digit == '0' + drop_digits(number, run.size - 1 - i) % 10 }
 
   // Each pass takes two pairs, so that it waits for only one wide multiplication.
   var rest = number, end = run.size
   while end >= 4 {
+    invariant rest == drop_digits(number, run.size - end)
+    invariant every i in end..run.size {
+      run[i] == '0' + drop_digits(number, run.size - 1 - i) % 10
+    }
+
+    proof drop_four_more(number, run.size - end)
     above = over_10_000(rest)
     (high, low) = split_in_pairs(rest - above * 10_000)
-    run.store_le16(end - 2, pairs[low])
-    run.store_le16(end - 4, pairs[high])
+    put_pair(edit run, end - 2, low)
+    put_pair(edit run, end - 4, high)
+    prove run[end - 1] == '0' + rest % 10
+    prove run[end - 2] == '0' + rest / 10 % 10
+    prove run[end - 3] == '0' + rest / 100 % 10
+    prove run[end - 4] == '0' + rest / 1000 % 10
     rest = above
     end -= 4
   }
 
+  proof drop_four_more(number, run.size - end)
   match end {
     3 => {
       above = over_1000(rest)
       (high, low) = split_in_pairs(rest - above * 1000)
-      run.store_le16(1, pairs[low])
+      put_pair(edit run, 1, low)
       run[0] = '0' + u8(high)
       above
     }
     2 => {
       above = over_100(rest)
-      run.store_le16(0, pairs[rest - above * 100])
+      put_pair(edit run, 0, rest - above * 100)
       above
     }
     1 => {
@@ -62,6 +80,14 @@ pub inline fn write(edit run: [u8], number: u64) -> u64 {
     }
     else => rest
   }
+}
+
+inline fn put_pair(edit run: [u8], at: Size, pair: u64) {
+  require at + 2 <= run.size, pair < 100
+  claim run[at] == '0' + pair / 10, run[at + 1] == '0' + pair % 10
+  claim every i in 0..run.size { i == at or i == at + 1 or run[i] == (old run)[i] }
+
+  run.store_le16(at, pairs[pair])
 }
 
 // Each of these multiplies by a reciprocal: a power of two over the divisor, rounded up. For 100
@@ -102,5 +128,28 @@ inline fn split_in_pairs(number: u64) -> (u64, u64) {
 
 // What's left of a number after dividing it by ten, so many times.
 spec fn drop_digits(number: Int, times: Int) -> Int {
+  decreases max(times, 0)
+
   if times <= 0 or number == 0 { number } else { drop_digits(number / 10, times - 1) }
+}
+
+proof fn drop_one_more(number: Int, times: Int) {
+  require times >= 0
+  claim drop_digits(number, times + 1) == drop_digits(number, times) / 10
+  decreases times
+
+  if times > 0 { drop_one_more(number / 10, times - 1) }
+}
+
+proof fn drop_four_more(number: Int, times: Int) {
+  require number >= 0, times >= 0
+  claim drop_digits(number, times + 1) == drop_digits(number, times) / 10
+  claim drop_digits(number, times + 2) == drop_digits(number, times) / 100
+  claim drop_digits(number, times + 3) == drop_digits(number, times) / 1000
+  claim drop_digits(number, times + 4) == drop_digits(number, times) / 10_000
+
+  drop_one_more(number, times)
+  drop_one_more(number, times + 1)
+  drop_one_more(number, times + 2)
+  drop_one_more(number, times + 3)
 }

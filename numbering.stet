@@ -2,6 +2,9 @@
 
 pub module
 
+// No number, format or field may crash the press, here or in digits.stet.
+must not panic
+
 import arrays
 import ./digits
 
@@ -25,6 +28,9 @@ pub TooNarrow is Shown {
   }
 }
 
+// At most, each digit of a `Size` has a separator.
+type Width = Int where 1 <= it <= 1 << 57
+
 // How serials are printed. Make one, as a constant if you can, and use it for every ticket.
 pub type Format {
   groups: Groups?,
@@ -33,7 +39,7 @@ pub type Format {
 
   // The bytes that a number of 1 to 20 digits takes, with its zeros and separators. Counting
   // separators takes a division, so it's done once here, and not for each ticket.
-  widths: [Int; digits.max_count],
+  widths: [Width; digits.max_count],
 }
 
 // A number gets leading zeros until it has `min_digits` digits. Those are grouped along with its
@@ -44,7 +50,7 @@ pub fn Format.new(
   fill: Mark = ' ',
   align: Align = :right,
 ) -> Format {
-  widths: [Int; digits.max_count] = arrays.filled_by(i => {
+  widths: [Width; digits.max_count] = arrays.filled_by(i => {
     count = max(i + 1, min_digits)
     if groups is some(g) { count + (count - 1) / g.size } else { count }
   })
@@ -60,6 +66,8 @@ pub fn Format.width(self, number: u64) -> Int { @widths[digits.count(number) - 1
 pub fn Format.write(self, edit field: [u8], number: u64) fails TooNarrow {
   claim fails == (@width(number) > field.size)
   claim if fails { field == old field }
+  claim never allocates
+  claim terminates
 
   width = @width(number)
   if width > field.size { fail TooNarrow { needed: width, available: field.size } }
@@ -85,6 +93,8 @@ pub fn Format.write(self, edit field: [u8], number: u64) fails TooNarrow {
 // Does what `gap.fill(mark)` does. Most gaps are a few bytes, and for those, stores that overlap
 // are faster than a call.
 inline fn pad(edit gap: [u8], mark: u8) {
+  claim every byte in gap { byte == mark }
+
   marks = u64(mark) * 0x0101_0101_0101_0101
   match gap.size {
     0 => {}
