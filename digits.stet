@@ -127,7 +127,7 @@ inline fn split_in_pairs(number: u64) -> (u64, u64) {
 }
 
 // What's left of a number after dividing it by ten, so many times.
-spec fn drop_digits(number: Int, times: Int) -> Int {
+pub spec fn drop_digits(number: Int, times: Int) -> Int {
   decreases max(times, 0)
 
   if times <= 0 or number == 0 { number } else { drop_digits(number / 10, times - 1) }

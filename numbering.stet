@@ -33,6 +33,7 @@ type Width = Int where 1 <= it <= 1 << 57
 
 // How serials are printed. Make one, as a constant if you can, and use it for every ticket.
 pub type Format {
+  min_digits: Size,
   groups: Groups?,
   fill: Mark,
   align: Align,
@@ -41,6 +42,7 @@ pub type Format {
   // separators takes a division, so it's done once here, and not for each ticket.
   widths: [Width; digits.max_count],
 }
+  claim every i, width in @widths { width == text_width(max(i + 1, @min_digits), @groups) }
 
 // A number gets leading zeros until it has `min_digits` digits. Those are grouped along with its
 // own, and the rest of its field is set to `fill`.
@@ -50,22 +52,33 @@ pub fn Format.new(
   fill: Mark = ' ',
   align: Align = :right,
 ) -> Format {
+  claim result.min_digits == min_digits, result.groups == groups
+  claim result.fill == fill, result.align == align
+
   widths: [Width; digits.max_count] = arrays.filled_by(i => {
     count = max(i + 1, min_digits)
     if groups is some(g) { count + (count - 1) / g.size } else { count }
   })
 
-  Format { groups, fill, align, widths }
+  Format { min_digits, groups, fill, align, widths }
 }
 
 // Returns the size of the narrowest field that a number fits in.
-pub fn Format.width(self, number: u64) -> Int { @widths[digits.count(number) - 1] }
+pub fn Format.width(self, number: u64) -> Int {
+  claim result == text_width(max(digits.count(number), @min_digits), @groups)
+
+  @widths[digits.count(number) - 1]
+}
 
 // Writes a number over the whole of `field`, which is usually a slice of a larger buffer. If the
 // number won't fit, it fails and changes nothing.
 pub fn Format.write(self, edit field: [u8], number: u64) fails TooNarrow {
   claim fails == (@width(number) > field.size)
   claim if fails { field == old field }
+  tested claim if succeeds {
+    every i, byte in field { byte == @field_byte(number, field.size, i) }
+  }
+
   claim never allocates
   claim terminates
 
@@ -125,4 +138,28 @@ inline fn write_grouped(edit text: [u8], number: u64, size: GroupSize, separator
   }
 
   _ = digits.write(edit text[..end], rest)
+}
+
+// The rest of this file says what the claims above mean, and is never built.
+
+// The bytes that so many digits take, with a separator between each group and the next.
+spec fn text_width(count: Int, groups: Groups?) -> Int {
+  if groups is some(g) { count + count.ceil_div(g.size) - 1 } else { count }
+}
+
+// The byte that belongs at an index of a field.
+spec fn Format.field_byte(self, number: u64, field_size: Int, index: Int) -> Int {
+  end = if @align == :left { @width(number) } else { field_size }
+  if end - @width(number) <= index < end {
+    text_byte(number, @groups, end - 1 - index)
+  } else {
+    @fill
+  }
+}
+
+// The byte of a number's text that has `after` bytes to its right.
+spec fn text_byte(number: u64, groups: Groups?, after: Int) -> Int {
+  g = groups else return '0' + digits.drop_digits(number, after) % 10
+  if after % (g.size + 1) == g.size { return g.separator }
+  '0' + digits.drop_digits(number, after - after / (g.size + 1)) % 10
 }
