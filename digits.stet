@@ -153,3 +153,11 @@ proof fn drop_four_more(number: Int, times: Int) {
   drop_one_more(number, times + 2)
   drop_one_more(number, times + 3)
 }
+
+pub proof fn drops_add_up(number: Int, first: Int, more: Int) {
+  require first >= 0, more >= 0
+  claim drop_digits(drop_digits(number, first), more) == drop_digits(number, first + more)
+  decreases first
+
+  if first > 0 { drops_add_up(number / 10, first - 1, more) }
+}

@@ -75,7 +75,7 @@ pub fn Format.width(self, number: u64) -> Int {
 pub fn Format.write(self, edit field: [u8], number: u64) fails TooNarrow {
   claim fails == (@width(number) > field.size)
   claim if fails { field == old field }
-  tested claim if succeeds {
+  claim if succeeds {
     every i, byte in field { byte == @field_byte(number, field.size, i) }
   }
 
@@ -129,14 +129,25 @@ inline fn pad(edit gap: [u8], mark: u8) {
 }
 
 // Fills `text` with groups from the right. The leftmost takes the room that's left.
-inline fn write_grouped(edit text: [u8], number: u64, size: GroupSize, separator: u8) {
+inline fn write_grouped(edit text: [u8], number: u64, size: GroupSize, separator: Mark) {
+  spec groups = Groups { size, separator }
+  claim every i, byte in text { byte == text_byte(number, groups, text.size - 1 - i) }
+
   var rest = number, end = text.size
+  spec var done = 0
   while end > size {
+    invariant done >= 0 and text.size - end == done * (size + 1)
+    invariant rest == digits.drop_digits(number, done * size)
+    invariant every i in end..text.size { text[i] == text_byte(number, groups, text.size - 1 - i) }
+
+    proof group_bytes(number, groups, done)
     rest = digits.write(edit text[end - size..end], rest)
     end -= size + 1
     text[end] = separator
+    spec done += 1
   }
 
+  proof group_bytes(number, groups, done)
   _ = digits.write(edit text[..end], rest)
 }
 
@@ -162,4 +173,42 @@ spec fn text_byte(number: u64, groups: Groups?, after: Int) -> Int {
   g = groups else return '0' + digits.drop_digits(number, after) % 10
   if after % (g.size + 1) == g.size { return g.separator }
   '0' + digits.drop_digits(number, after - after / (g.size + 1)) % 10
+}
+
+// What `text_byte` comes to in the next group and its separator, after `done` whole groups.
+proof fn group_bytes(number: u64, groups: Groups, done: Int) {
+  require done >= 0
+
+  spec rest = digits.drop_digits(number, done * groups.size)
+  spec first = done * (groups.size + 1)
+  claim every after in first..first + groups.size {
+    text_byte(number, groups, after) == '0' + digits.drop_digits(rest, after - first) % 10
+  }
+
+  claim text_byte(number, groups, first + groups.size) == groups.separator
+  claim digits.drop_digits(rest, groups.size)
+    == digits.drop_digits(number, (done + 1) * groups.size)
+
+  prove every after in first..=first + groups.size {
+    after / (groups.size + 1) == done and after % (groups.size + 1) == after - first
+  }
+
+  prove every more in 0..=groups.size {
+    digits.drop_digits(rest, more) == digits.drop_digits(number, done * groups.size + more)
+  } by {
+    digits.drops_add_up(number, done * groups.size, more)
+  }
+}
+
+// A ticket must never show a number that's been cut short. However it's grouped, each of the
+// number's digits has a place within the width that `write` insists on.
+pub proof fn no_digit_is_lost(format: Format, number: u64, place: Int) {
+  require place >= 0, digits.drop_digits(number, place) > 0
+
+  spec after = if format.groups is some(g) { place + place / g.size } else { place }
+  claim after < format.width(number)
+  claim text_byte(number, format.groups, after) == '0' + digits.drop_digits(number, place) % 10
+
+  spec count = digits.count(number)
+  if place >= count { digits.drops_add_up(number, count, place - count) }
 }
