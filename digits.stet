@@ -14,15 +14,8 @@ const pairs: [u16; 100] = arrays.filled_by(n => u16(('0' + n / 10) + ('0' + n % 
 
 // Returns how many digits a number has. Zero has one.
 pub inline fn count(number: u64) -> Count {
-  claim drop_digits(number, result) == 0 by {
-    cases result
-    unfold drop_digits(number, result) 21
-  }
-
-  claim result == 1 or drop_digits(number, result - 1) > 0 by {
-    cases result
-    unfold drop_digits(number, result - 1) 21
-  }
+  claim drop_digits(number, result) == 0 by { cases result }
+  claim result == 1 or drop_digits(number, result - 1) > 0
 
   // Setting the lowest bit gives zero its digit, and takes no other number to a power of ten.
   odd = number | 1
@@ -51,6 +44,8 @@ pub inline fn write(edit run: [u8], number: u64) -> u64 {
     (high, low) = split_in_pairs(rest - above * 10_000)
     put_pair(edit run, end - 2, low)
     put_pair(edit run, end - 4, high)
+
+    // The two pairs are the next four digits that division by ten would give.
     prove run[end - 1] == '0' + rest % 10
     prove run[end - 2] == '0' + rest / 10 % 10
     prove run[end - 3] == '0' + rest / 100 % 10
@@ -133,25 +128,12 @@ pub spec fn drop_digits(number: Int, times: Int) -> Int {
   if times <= 0 or number == 0 { number } else { drop_digits(number / 10, times - 1) }
 }
 
-proof fn drop_one_more(number: Int, times: Int) {
-  require times >= 0
-  claim drop_digits(number, times + 1) == drop_digits(number, times) / 10
-  decreases times
-
-  if times > 0 { drop_one_more(number / 10, times - 1) }
-}
-
 proof fn drop_four_more(number: Int, times: Int) {
   require number >= 0, times >= 0
   claim drop_digits(number, times + 1) == drop_digits(number, times) / 10
   claim drop_digits(number, times + 2) == drop_digits(number, times) / 100
   claim drop_digits(number, times + 3) == drop_digits(number, times) / 1000
   claim drop_digits(number, times + 4) == drop_digits(number, times) / 10_000
-
-  drop_one_more(number, times)
-  drop_one_more(number, times + 1)
-  drop_one_more(number, times + 2)
-  drop_one_more(number, times + 3)
 }
 
 pub proof fn drops_add_up(number: Int, first: Int, more: Int) {

@@ -151,7 +151,7 @@ inline fn write_grouped(edit text: [u8], number: u64, size: GroupSize, separator
   _ = digits.write(edit text[..end], rest)
 }
 
-// The rest of this file says what the claims above mean, and is never built.
+// The rest of this file is for the claims above and their proofs, and is never built.
 
 // The bytes that so many digits take, with a separator between each group and the next.
 spec fn text_width(count: Int, groups: Groups?) -> Int {
@@ -188,10 +188,6 @@ proof fn group_bytes(number: u64, groups: Groups, done: Int) {
   claim text_byte(number, groups, first + groups.size) == groups.separator
   claim digits.drop_digits(rest, groups.size)
     == digits.drop_digits(number, (done + 1) * groups.size)
-
-  prove every after in first..=first + groups.size {
-    after / (groups.size + 1) == done and after % (groups.size + 1) == after - first
-  }
 
   prove every more in 0..=groups.size {
     digits.drop_digits(rest, more) == digits.drop_digits(number, done * groups.size + more)
