@@ -1,16 +1,26 @@
 // Counts and writes the decimal digits of a u64, without dividing.
 
-import arrays
-
 // The largest u64 has this many digits.
 pub const max_count = 20
 
 pub type Count = Int where 1 <= it <= max_count
 
-const powers_of_ten: [u64; max_count] = arrays.filled_by(exponent => u64(10).pow(exponent))
+const powers_of_ten = make_powers_of_ten()
+
+fn make_powers_of_ten() -> [u64; max_count] {
+  var powers = [u64(1); max_count]
+  for exponent in 1..max_count { powers[exponent] = powers[exponent - 1] * 10 }
+  powers
+}
 
 // The text of 00 to 99, with the first character in the low byte.
-const pairs: [u16; 100] = arrays.filled_by(n => u16(('0' + n / 10) + ('0' + n % 10) * 256))
+const pairs = make_pairs()
+
+fn make_pairs() -> [u16; 100] {
+  var texts = [u16(0); 100]
+  for n in 0..100 { texts[n] = u16(('0' + n / 10) + ('0' + n % 10) * 256) }
+  texts
+}
 
 // Returns how many digits a number has. Zero has one.
 pub inline fn count(number: u64) -> Count {

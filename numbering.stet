@@ -5,7 +5,6 @@ pub module
 // No number, format or field may crash the press, here or in digits.stet.
 must not panic
 
-import arrays
 import ./digits
 
 // A byte that's printed beside the digits. It can't be a digit, or the ticket would show another
@@ -55,10 +54,11 @@ pub fn Format.new(
   claim result.min_digits == min_digits, result.groups == groups
   claim result.fill == fill, result.align == align
 
-  widths: [Width; digits.max_count] = arrays.filled_by(i => {
+  var widths: [Width; digits.max_count] = [1; digits.max_count]
+  for i in 0..digits.max_count {
     count = max(i + 1, min_digits)
-    if groups is some(g) { count + (count - 1) / g.size } else { count }
-  })
+    widths[i] = if groups is some(g) { count + (count - 1) / g.size } else { count }
+  }
 
   Format { min_digits, groups, fill, align, widths }
 }

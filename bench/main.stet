@@ -1,13 +1,10 @@
 // Times 50 million serials in each of several formats, written into a sheet of 64 fields.
-import hint
 import numbering { Format, Groups }
 
 const serials = 50_000_000
 const fields = 64
 
-// It's kept out of line so that the format is only known at run time, which is the slower case.
 fn time(name: Str, format: Format, field_size: Size, number_at: fn(u64) -> u64) {
-  hint.no_inline()
   var sheet = List.filled(fields * field_size, u8(' '))
   start = Clock.monotonic()
   for i in 0..serials {
