@@ -22,17 +22,32 @@ fn make_pairs() -> [u16; 100] {
   texts
 }
 
+// By how many of its top bits are zero, a number has the `fewest` digits, or one more if it reaches
+// the `power` of ten.
+data Lengths { fewest: [Fewest; 65], power: [u64; 65] }
+type Fewest = u8 where 1 <= it < max_count
+
+const lengths = make_lengths()
+
+fn make_lengths() -> Lengths {
+  var made = Lengths { fewest: [1; 65], power: [0; 65] }
+  for bits in 0..=64 {
+    // 1233 / 4096 is just under log10(2).
+    fewest = max((bits * 1233) >> 12, 1)
+    made.fewest[64 - bits] = u8(fewest)
+    made.power[64 - bits] = powers_of_ten[fewest]
+  }
+
+  made
+}
+
 // Returns how many digits a number has. Zero has one.
 pub inline fn count(number: u64) -> Count {
-  claim drop_digits(number, result) == 0 by { cases result }
-  claim result == 1 or drop_digits(number, result - 1) > 0
+  tested claim drop_digits(number, result) == 0
+  tested claim result == 1 or drop_digits(number, result - 1) > 0
 
-  // Setting the lowest bit gives zero its digit, and takes no other number to a power of ten.
-  odd = number | 1
-
-  // 1233 / 4096 is just under log10(2), so this is either the count or one less.
-  estimate = (odd.bit_width() * 1233) >> 12
-  estimate + Int(odd >= powers_of_ten[estimate])
+  zeros = number.leading_zeros()
+  Int(lengths.fewest[zeros]) + Int(number >= lengths.power[zeros])
 }
 
 // Fills `run` with a number's last digits, and with leading zeros if it has too few. Returns the
