@@ -110,6 +110,56 @@ inline fn put_pair(edit run: [u8], at: Size, pair: u64) {
   run.store_le16(at, pairs[pair])
 }
 
+// The functions below make digits in a word: a u64 that's read as eight bytes of text, with the
+// first in its low byte. A digit is its value there, and not yet a character, so the leading zeros
+// are empty bytes. The places in a word are counted from its right.
+
+// Numbers below this have at most twelve digits.
+pub const twelve_digit_limit: u64 = 1_000_000_000_000
+
+// Returns a number's last eight digits as a word, and the number that the others make. For a number
+// of over twelve digits, the answer may be wrong.
+pub inline fn last_eight(number: u64) -> (u64, u64) {
+  (low, above) = last_four(number, 0)
+  (high, rest) = last_four(above, 4)
+  (low | high, rest)
+}
+
+// Does the same for four digits, and leaves `place` bytes empty to their right.
+pub inline fn last_four(number: u64, place: Int) -> (u64, u64) {
+  require 0 <= place <= 4
+
+  (low, above) = last_pair(number, place)
+  (high, rest) = last_pair(above, place + 2)
+  (low | high, rest)
+}
+
+// One multiplication gives both the quotient and the pair. The product's high half is the whole
+// part of number / 100, and its low half is the fraction, whose top seven bits tell the hundred
+// remainders apart.
+inline fn last_pair(number: u64, place: Int) -> (u64, u64) {
+  require 0 <= place <= 6
+
+  hundredth: u64 = 0x028f_5c28_f5c2_8f5d  // 2^64 / 100, rounded up
+  fraction = Int((number *% hundredth) >> 57)
+  (spaced_pairs.load_le64(fraction * 8 + place), number.mul_high(hundredth))
+}
+
+// A word for each fraction of 128, which ends with its pair. The bytes between the pairs are empty,
+// so a load that starts a few bytes late moves the pair left, with no need for a shift.
+const spaced_pairs = make_spaced_pairs()
+
+fn make_spaced_pairs() -> [u8; 129 * 8] {
+  var bytes = [u8(0); 129 * 8]
+  for n in 0..100 {
+    fraction = n * 128 / 100
+    bytes[fraction * 8 + 6] = u8(n / 10)
+    bytes[fraction * 8 + 7] = u8(n % 10)
+  }
+
+  bytes
+}
+
 // Each of these multiplies by a reciprocal: a power of two over the divisor, rounded up. For 100
 // and 1000, no 64-bit reciprocal is precise enough until the divisor's factors of two have been
 // shifted out.

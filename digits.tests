@@ -41,3 +41,22 @@ test "the largest numbers are written right" {
     for size in 1..=4 { expect_plain_digits(u64.max_value() - u64(below), size) }
   }
 }
+
+fn expect_plain_word(number: u64) {
+  var word: u64 = 0, rest = number
+  for place in 0..8 {
+    word |= (rest % 10) << (56 - place * 8)
+    rest /= 10
+  }
+
+  expect last_eight(number) == (word, rest)
+}
+
+test "every pair is right in every place of a word" {
+  for pair in 0..100 { expect_plain_word(u64(pair) * 1_010_101) }
+}
+
+// The reciprocal's error grows with the number, so it would show first in these.
+test "the largest twelve-digit numbers make the right word" {
+  for below in 1..=10_000 { expect_plain_word(twelve_digit_limit - u64(below)) }
+}

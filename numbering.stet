@@ -2,10 +2,11 @@
 
 pub module
 
-// No number, format or field may crash the press, here or in digits.stet.
+// No number, format or field may crash the press, here or in the modules below.
 must not panic
 
 import ./digits
+import ./words
 
 // A byte that's printed beside the digits. It can't be a digit, or the ticket would show another
 // number. For leading zeros, use `min_digits`.
@@ -28,7 +29,7 @@ pub TooNarrow is Shown {
 }
 
 // At most, each digit of a `Size` has a separator.
-type Width = Int where 1 <= it <= 1 << 57
+internal type Width = Int where 1 <= it <= 1 << 57
 
 // How serials are printed. Make one, as a constant if you can, and use it for every ticket.
 pub type Format {
@@ -40,8 +41,12 @@ pub type Format {
   // The bytes that a number of 1 to 20 digits takes, with its zeros and separators. Counting
   // separators takes a division, so it's done once here, and not for each ticket.
   widths: [Width; digits.max_count],
+
+  // The same settings, worked out for writing eight bytes at a time.
+  layout: words.Layout,
 }
   claim every i, width in @widths { width == text_width(max(i + 1, @min_digits), @groups) }
+  claim @layout == words.Layout(@widths, @groups, @fill, @align)
 
 // A number gets leading zeros until it has `min_digits` digits. Those are grouped along with its
 // own, and the rest of its field is set to `fill`.
@@ -60,7 +65,8 @@ pub fn Format.new(
     widths[i] = if groups is some(g) { count + (count - 1) / g.size } else { count }
   }
 
-  Format { min_digits, groups, fill, align, widths }
+  layout = words.Layout(widths, groups, fill, align)
+  Format { min_digits, groups, fill, align, widths, layout }
 }
 
 // Returns the size of the narrowest field that a number fits in.
@@ -72,18 +78,31 @@ pub fn Format.width(self, number: u64) -> Int {
 
 // Writes a number over the whole of `field`, which is usually a slice of a larger buffer. If the
 // number won't fit, it fails and changes nothing.
-pub fn Format.write(self, edit field: [u8], number: u64) fails TooNarrow {
-  claim fails == (@width(number) > field.size)
-  claim if fails { field == old field }
-  claim if succeeds {
+//
+// It's inlined so that the tests of a constant size fold away, and so that two writes of one number
+// share its count and its last eight digits.
+pub inline fn Format.write(self, edit field: [u8], number: u64) fails TooNarrow {
+  tested claim fails == (@width(number) > field.size)
+  tested claim if fails { field == old field }
+  tested claim if succeeds {
     every i, byte in field { byte == @field_byte(number, field.size, i) }
   }
 
   claim never allocates
   claim terminates
 
-  width = @width(number)
+  count = digits.count(number)
+  if @layout.write_short(edit field, number, count) { return }
+
+  width = @widths[count - 1]
   if width > field.size { fail TooNarrow { needed: width, available: field.size } }
+  @write_by_groups(edit field, number, width)
+}
+
+// Writes any number that fits, in any format and field.
+fn Format.write_by_groups(self, edit field: [u8], number: u64, width: Size) {
+  proved require width == @width(number), width <= field.size
+  claim every i, byte in field { byte == @field_byte(number, field.size, i) }
 
   spare = field.size - width
   (start, pad_start) = match @align {

@@ -152,3 +152,36 @@ test "whatever the format, a ticket's digits read back as its number" (
   Format(min_digits, groups, fill, align).write(edit field, scattered(seed, shift))
   expect field.filter(byte => byte.is_digit()).to_u64() == scattered(seed, shift)
 }
+
+// How a number is written depends on its count of digits, its groups, its width and the size of its
+// field, so this tries both sides of each limit on those.
+test "every length of number matches the plain version in every size of field" {
+  style = plain.Style {
+    min_digits: each(1, 8, 12, 14, 22),
+    group_size: each(0, 1, 2, 3, 4, 5, 7, 8),
+    separator: 255,
+    fill: 254,
+    is_left_aligned: each(false, true),
+  }
+
+  for dropped in 0..20 {
+    number = 17_593_713_975_319_753_197 / u64(10).pow(dropped)
+    for size in 0..=35 { expect_plain_field(style, number, size) }
+  }
+}
+
+type Small = u8 where it <= 40
+
+test "the usual formats and fields match the plain version" (
+  min_digits: Small,
+  group_size: Small,
+  separator: Mark,
+  fill: Mark,
+  is_left_aligned: Bool,
+  seed: u64,
+  shift: Shift,
+  size: Small,
+) {
+  style = plain.Style { min_digits, group_size, separator, fill, is_left_aligned }
+  expect_plain_field(style, scattered(seed, shift), size)
+}
