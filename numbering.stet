@@ -96,6 +96,7 @@ pub inline fn Format.write(self, edit field: [u8], number: u64) fails TooNarrow 
 
   width = @widths[count - 1]
   if width > field.size { fail TooNarrow { needed: width, available: field.size } }
+  if @layout.write_narrow(edit field, number, count, width) { return }
   @write_by_groups(edit field, number, width)
 }
 

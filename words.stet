@@ -20,6 +20,9 @@ pub type Layout {
   fills: u64,
   align: Align,
 
+  // Groups of one or two would need more than one move in a word, so they aren't written here.
+  can_spread: Bool,
+
   // The narrowest field that `write_short` takes, or `no_field`.
   short_needs: [Need; digits.max_count],
 }
@@ -52,18 +55,18 @@ pub fn Layout.new(
     }
   }
 
-  // Groups of one or two would need more than one move in a word.
   size = groups?.size else digits.max_count
+  can_spread = size >= 3
   var short_needs: [Need; digits.max_count] = [no_field; digits.max_count]
   for i, width in widths[..12] {
-    if size >= 3 and width <= 16 and (width >= 8 or align == :right) {
+    if can_spread and width <= 16 and (width >= 8 or align == :right) {
       short_needs[i] = max(width, 8)
     }
   }
 
   carried = Int(size < 4) + Int(size < 8)
   carry = 0 -% last_bytes[carried]
-  Layout { blanks, spreads, carried, carry, fills, align, short_needs }
+  Layout { blanks, spreads, carried, carry, fills, align, can_spread, short_needs }
 }
 
 // The masks for the last 0 to 8 bytes of a word.
@@ -119,8 +122,7 @@ inline fn Layout.store_two(self, edit field: [u8], width: Int, first: u64, last:
   require 8 <= width <= field.size <= 24
 
   if @align == :left {
-    field.store_le64(field.size - 8, @fills)
-    if field.size > 16 { field.store_le64(8, @fills) }
+    @fill_tail(edit field)
     store_cut(edit field, width, first)
     field.store_le64(width - 8, last)
   } else {
@@ -133,6 +135,48 @@ inline fn Layout.store_two(self, edit field: [u8], width: Int, first: u64, last:
 
     field.store_le64(field.size - 8, last)
   }
+}
+
+// Writes a number whose text is shorter than a word, in a field that it fits and that's shorter
+// too, or at the left of one of up to 24 bytes. Returns false, with nothing changed, for any other.
+pub inline fn Layout.write_narrow(
+  self,
+  edit field: [u8],
+  number: u64,
+  count: digits.Count,
+  width: Width,
+) -> Bool {
+  require width <= field.size
+
+  largest = if @align == :left { 24 } else { 7 }
+  if field.size > largest or width >= 8 or not @can_spread { return false }
+
+  // The fill to the left of the text wraps around to its right.
+  text = @spreads[0].apply(digits.last_eight(number).0) | @blanks[0][count - 1]
+  end = if @align == :left { width } else { field.size }
+  word = text.rotate_left((end * 8) & 63)
+  match field.size {
+    1..=3 => {
+      for at in [0, field.size >> 1, field.size - 1] { field[at] = u8.wrap(word >> (at * 8)) }
+    }
+    4..=7 => {
+      for at in [0, field.size - 4] { field.store_le32(at, u32.wrap(word >> (at * 8))) }
+    }
+    else => {
+      @fill_tail(edit field)
+      field.store_le64(0, word)
+    }
+  }
+
+  true
+}
+
+// Fills everything after a field's first word, and perhaps some of that.
+inline fn Layout.fill_tail(self, edit field: [u8]) {
+  require 8 <= field.size <= 24
+
+  field.store_le64(field.size - 8, @fills)
+  if field.size > 16 { field.store_le64(8, @fills) }
 }
 
 // Stores the word that the field's left edge cuts through, for a text that ends at `end`. The bytes
