@@ -46,8 +46,8 @@ pub inline fn count(number: u64) -> Count {
   tested claim drop_digits(number, result) == 0
   tested claim result == 1 or drop_digits(number, result - 1) > 0
 
-  zeros = number.leading_zeros()
-  Int(lengths.fewest[zeros]) + Int(number >= lengths.power[zeros])
+  spare_bits = number.leading_zeros()
+  Int(lengths.fewest[spare_bits]) + Int(number >= lengths.power[spare_bits])
 }
 
 // Fills `run` with a number's last digits, and with leading zeros if it has too few. Returns the
@@ -114,6 +114,9 @@ inline fn put_pair(edit run: [u8], at: Size, pair: u64) {
 // first in its low byte. A digit is its value there, and not yet a character, so the leading zeros
 // are empty bytes. The places in a word are counted from its right.
 
+// ORing this into a word turns its digits into characters.
+pub const zeros: u64 = 0x3030_3030_3030_3030
+
 // Numbers below this have at most twelve digits.
 pub const twelve_digit_limit: u64 = 1_000_000_000_000
 
@@ -125,7 +128,18 @@ pub inline fn last_eight(number: u64) -> (u64, u64) {
   (low | high, rest)
 }
 
-// Does the same for four digits, and leaves `place` bytes empty to their right.
+// Returns all twenty digits of any number: the last eight, the eight before those, and the first
+// four.
+pub inline fn all_twenty(number: u64) -> (u64, u64, u64) {
+  // The parts are split off first, so that none has to wait for another's pairs.
+  above = over_100_million(number)
+  (low, _) = last_eight(number - above * 100_000_000)
+  (middle, _) = last_eight(above)
+  (high, _) = last_four(over_100_million(above), 0)
+  (low, middle, high)
+}
+
+// Does what `last_eight` does for four digits, and leaves `place` bytes empty to their right.
 pub inline fn last_four(number: u64, place: Int) -> (u64, u64) {
   require 0 <= place <= 4
 
@@ -186,6 +200,12 @@ inline fn over_10_000(number: u64) -> u64 {
   claim result == number / 10_000
 
   number.mul_high(0x346d_c5d6_3886_594b) >> 11  // 2^75 / 10,000
+}
+
+inline fn over_100_million(number: u64) -> u64 {
+  claim result == number / 100_000_000
+
+  number.mul_high(0xabcc_7711_8461_cefd) >> 26  // 2^90 / 100,000,000
 }
 
 inline fn split_in_pairs(number: u64) -> (u64, u64) {

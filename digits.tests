@@ -60,3 +60,12 @@ test "every pair is right in every place of a word" {
 test "the largest twelve-digit numbers make the right word" {
   for below in 1..=10_000 { expect_plain_word(twelve_digit_limit - u64(below)) }
 }
+
+test "the edge numbers make the right twenty digits" {
+  for number in plain.edge_numbers() {
+    (low, middle, high) = all_twenty(number)
+    values = concat([high.le_bytes(), middle.le_bytes(), low.le_bytes()])
+    text = plain.decimal(number)
+    expect values.map(value => '0' + value) == List.filled(24 - text.size, u8('0')) + text
+  }
+}

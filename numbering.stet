@@ -6,6 +6,7 @@ pub module
 must not panic
 
 import ./digits
+import ./shuffled
 import ./words
 
 // A byte that's printed beside the digits. It can't be a digit, or the ticket would show another
@@ -42,11 +43,13 @@ pub type Format {
   // separators takes a division, so it's done once here, and not for each ticket.
   widths: [Width; digits.max_count],
 
-  // The same settings, worked out for writing eight bytes at a time.
+  // The same settings, worked out for each of the two fast ways to write.
   layout: words.Layout,
+  pattern: shuffled.Pattern,
 }
   claim every i, width in @widths { width == text_width(max(i + 1, @min_digits), @groups) }
   claim @layout == words.Layout(@widths, @groups, @fill, @align)
+  claim @pattern == shuffled.Pattern(@groups, @fill, @align)
 
 // A number gets leading zeros until it has `min_digits` digits. Those are grouped along with its
 // own, and the rest of its field is set to `fill`.
@@ -66,7 +69,8 @@ pub fn Format.new(
   }
 
   layout = words.Layout(widths, groups, fill, align)
-  Format { min_digits, groups, fill, align, widths, layout }
+  pattern = shuffled.Pattern(groups, fill, align)
+  Format { min_digits, groups, fill, align, widths, layout, pattern }
 }
 
 // Returns the size of the narrowest field that a number fits in.
@@ -97,12 +101,17 @@ pub inline fn Format.write(self, edit field: [u8], number: u64) fails TooNarrow 
   width = @widths[count - 1]
   if width > field.size { fail TooNarrow { needed: width, available: field.size } }
   if @layout.write_narrow(edit field, number, count, width) { return }
-  @write_by_groups(edit field, number, width)
+  if shuffled.takes_field(field.size) {
+    @pattern.write(edit field, number, width)
+  } else {
+    @write_by_groups(edit field, number, width)
+  }
 }
 
 // Writes any number that fits, in any format and field.
 fn Format.write_by_groups(self, edit field: [u8], number: u64, width: Size) {
-  proved require width == @width(number), width <= field.size
+  require width <= field.size
+  proved require width == @width(number)
   claim every i, byte in field { byte == @field_byte(number, field.size, i) }
 
   spare = field.size - width
@@ -117,6 +126,7 @@ fn Format.write_by_groups(self, edit field: [u8], number: u64, width: Size) {
   // The usual sizes are literals, so that each gets its own copy of the loop with no tests of size.
   match @groups {
     none => _ = digits.write(edit text, number)
+    some(Groups { size: 2, separator }) => write_grouped(edit text, number, 2, separator)
     some(Groups { size: 3, separator }) => write_grouped(edit text, number, 3, separator)
     some(Groups { size: 4, separator }) => write_grouped(edit text, number, 4, separator)
     some(Groups { size, separator }) => write_grouped(edit text, number, size, separator)

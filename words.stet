@@ -80,9 +80,9 @@ fn make_last_bytes() -> [u64; 9] {
 
 // Returns one word of an endless text of zeros, and where the digits go in that word.
 fn zeros_and_spread(groups: Groups?, word: Int) -> (u64, Spread) {
-  require 0 <= word < 4
+  require 0 <= word < 2
 
-  var zeros: u64 = 0x3030_3030_3030_3030
+  var zeros = digits.zeros
   g = groups else return (zeros, Spread { staying: u64.max_value(), moved: 0 })
 
   // The places of this word's first two separators, or 8 if they're beyond it.
