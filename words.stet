@@ -122,7 +122,8 @@ inline fn Layout.store_two(self, edit field: [u8], width: Int, first: u64, last:
   require 8 <= width <= field.size <= 24
 
   if @align == :left {
-    @fill_tail(edit field)
+    field.store_le64(field.size - 8, @fills)
+    if field.size > 16 { field.store_le64(8, @fills) }
     store_cut(edit field, width, first)
     field.store_le64(width - 8, last)
   } else {
@@ -163,20 +164,15 @@ pub inline fn Layout.write_narrow(
       for at in [0, field.size - 4] { field.store_le32(at, u32.wrap(word >> (at * 8))) }
     }
     else => {
-      @fill_tail(edit field)
       field.store_le64(0, word)
+
+      // Keep this a plain loop. The compiler vectorizes it, and so builds each caller a second time
+      // for newer processors, whose instructions make every write about a tenth faster.
+      for at in width..field.size { field[at] = u8.wrap(@fills) }
     }
   }
 
   true
-}
-
-// Fills everything after a field's first word, and perhaps some of that.
-inline fn Layout.fill_tail(self, edit field: [u8]) {
-  require 8 <= field.size <= 24
-
-  field.store_le64(field.size - 8, @fills)
-  if field.size > 16 { field.store_le64(8, @fills) }
 }
 
 // Stores the word that the field's left edge cuts through, for a text that ends at `end`. The bytes
