@@ -43,8 +43,8 @@ fn make_lengths() -> Lengths {
 
 // Returns how many digits a number has. Zero has one.
 pub inline fn count(number: u64) -> Count {
-  tested claim drop_digits(number, result) == 0
-  tested claim result == 1 or drop_digits(number, result - 1) > 0
+  claim drop_digits(number, result) == 0
+  claim result == 1 or drop_digits(number, result - 1) > 0
 
   spare_bits = number.leading_zeros()
   Int(lengths.fewest[spare_bits]) + Int(number >= lengths.power[spare_bits])
@@ -117,11 +117,11 @@ inline fn put_pair(edit run: [u8], at: Size, pair: u64) {
 // ORing this into a word turns its digits into characters.
 pub const zeros: u64 = 0x3030_3030_3030_3030
 
-// Numbers below this have at most twelve digits.
-pub const twelve_digit_limit: u64 = 1_000_000_000_000
+// `last_eight` and `last_four` are only meant for numbers of up to this many digits.
+pub const max_short_count = 12
 
 // Returns a number's last eight digits as a word, and the number that the others make. For a number
-// of over twelve digits, the answer may be wrong.
+// that's far too long, the answer is wrong.
 pub inline fn last_eight(number: u64) -> (u64, u64) {
   (low, above) = last_four(number, 0)
   (high, rest) = last_four(above, 4)

@@ -58,7 +58,7 @@ test "every pair is right in every place of a word" {
 
 // The reciprocal's error grows with the number, so it would show first in these.
 test "the largest twelve-digit numbers make the right word" {
-  for below in 1..=10_000 { expect_plain_word(twelve_digit_limit - u64(below)) }
+  for below in 1..=10_000 { expect_plain_word(u64(10).pow(max_short_count) - u64(below)) }
 }
 
 test "the edge numbers make the right twenty digits" {

@@ -86,8 +86,8 @@ pub fn Format.width(self, number: u64) -> Int {
 // It's inlined so that the tests of a constant size fold away, and so that two writes of one number
 // share its count and its last eight digits.
 pub inline fn Format.write(self, edit field: [u8], number: u64) fails TooNarrow {
-  tested claim fails == (@width(number) > field.size)
-  tested claim if fails { field == old field }
+  claim fails == (@width(number) > field.size)
+  claim if fails { field == old field }
   tested claim if succeeds {
     every i, byte in field { byte == @field_byte(number, field.size, i) }
   }

@@ -58,7 +58,7 @@ pub fn Layout.new(
   size = groups?.size else digits.max_count
   can_spread = size >= 3
   var short_needs: [Need; digits.max_count] = [no_field; digits.max_count]
-  for i, width in widths[..12] {
+  for i, width in widths[..digits.max_short_count] {
     if can_spread and width <= 16 and (width >= 8 or align == :right) {
       short_needs[i] = max(width, 8)
     }
