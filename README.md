@@ -45,20 +45,35 @@ demo/main.stet is a small press, which stamps each serial on a ticket and its st
     '--------------------'----------------------------------'
 
 ## Speed
-bench/main.stet writes 50 million serials in each of eight ways. On one core of a shared Xeon, an eight-digit serial took 6 to 14 ns, so 50 million took about half a second. Twenty digits with commas took 14 to 20 ns, and numbers of unpredictable length 30 to 40 ns.
+bench/press_run.stet writes 500 million consecutive serials, each on a stub and a ticket, and then 50 million reprints of any length. On one core of a shared Xeon, the rolls took 3.5 s and the reprints 0.7 s, in the 444 KB that an empty program takes. bench/main.stet times other jobs, one format at a time.
 
+    stet build bench/press_run.stet -o tmp/press_run && tmp/press_run
     stet build bench/main.stet -o tmp/bench && tmp/bench
+
+A write takes the first of these ways that applies. They all give the same bytes.
+
+| When | How | Time |
+|-|-|-|
+| Up to 12 digits and 16 bytes of text, in a field of up to 24 bytes, with no groups or groups of three or more | Eight bytes at a time (words.stet) | About 4 ns, or up to 7 ns for a text of under 8 bytes |
+| Any other field of 16 to 32 bytes | Vector shuffles, with no branch on the number's length (shuffled.stet) | 11 to 14 ns |
+| Anything else | A loop over the groups (numbering.stet) | From 9 ns, by the number's length |
+
+Each call of `write` is inlined, so if a program writes serials in many places, have them share a function. A `Format` is about 800 bytes and takes about 50 ns to make.
 
 ## What's proved
 For every number, format and field:
-- After a write, every byte of the field is the right one: the digit that repeated division by ten gives, a leading zero, a separator or the fill. No digit is cut off.
-- A number is refused exactly when its digits, zeros and separators need more bytes than the field has, and then no byte changes.
+- A number is refused exactly when its digits, zeros and separators need more bytes than the field has, and then no byte changes. `width` gives that size, and its count of digits is what repeated division by ten gives.
 - A write always ends, and can't panic.
+
+When a write goes by the loop over the groups, every byte of the field is proved to be the right one: the digit that repeated division by ten gives, a leading zero, a separator or the fill. No digit is cut off. Most writes go one of the other two ways, whose bytes are only tested.
 
 The compiler checks that a write never allocates in this package's native build. It can't touch anything outside the field, since that slice is all that it's given.
 
 ## What's only tested
+- **The bytes that words.stet and shuffled.stet write.** `write` claims the same of them as is proved of the loop, but as a `tested claim`.
 - The two sizes in a `TooNarrow`, its message, and the demo.
-- That the claims describe the right layout. The tests compare whole buffers with a plain version (plain.tests) for zero, the largest value, both sides of every power of ten and of two, and generated cases. test/long_roll.stet compares 30 million serials with an odometer.
+- That the claims describe the right layout.
+
+The tests compare whole buffers with a plain version (plain.tests) for zero, the largest value, both sides of every power of ten and of two, every length of number in fields of up to 35 bytes, and generated cases. In the built program, test/long_roll.stet compares 30 million serials with an odometer, and test/reprints.stet compares a million random writes with repeated division.
 
 Speed is only measured. That a write has no division was checked by reading its machine code. `Format(…)` does divide, to count separators in advance.
