@@ -88,6 +88,10 @@ pub fn Format.width(self, number: u64) -> Int {
 pub inline fn Format.write(self, edit field: [u8], number: u64) fails TooNarrow {
   claim fails == (@width(number) > field.size)
   claim if fails { field == old field }
+  claim if fails {
+    fails TooNarrow { needed, available } and needed == @width(number) and available == field.size
+  }
+
   tested claim if succeeds {
     every i, byte in field { byte == @field_byte(number, field.size, i) }
   }
