@@ -117,15 +117,32 @@ inline fn put_pair(edit run: [u8], at: Size, pair: u64) {
 // ORing this into a word turns its digits into characters.
 pub const zeros: u64 = 0x3030_3030_3030_3030
 
-// `last_eight` and `last_four` are only meant for numbers of up to this many digits.
+// `last_eight`, `last_four` and `last_pair` are only right for a short number, which has up to this
+// many digits.
 pub const max_short_count = 12
+pub const short_limit = u64(10).pow(max_short_count)
 
-// Returns a number's last eight digits as a word, and the number that the others make. For a number
-// that's far too long, the answer is wrong.
-pub inline fn last_eight(number: u64) -> (u64, u64) {
-  (low, above) = last_four(number, 0)
-  (high, rest) = last_four(above, 4)
-  (low | high, rest)
+// A number that's been split into its last few digits and the rest. A split can be made before the
+// number is known to be short, which saves time, but whoever reads it has to prove that it was.
+pub type Split { number: u64, low: u64, high: u64 }
+
+// The last digits, as a word.
+pub inline fn Split.word(self) -> u64 {
+  proved require @number < short_limit
+
+  @low
+}
+
+// The number that the other digits make.
+pub inline fn Split.rest(self) -> u64 {
+  proved require @number < short_limit
+
+  @high
+}
+
+pub inline fn last_eight(number: u64) -> Split {
+  first = last_four(number, 0)
+  first.join(last_four(first.high, 4))
 }
 
 // Returns all twenty digits of any number: the last eight, the eight before those, and the first
@@ -133,30 +150,35 @@ pub inline fn last_eight(number: u64) -> (u64, u64) {
 pub inline fn all_twenty(number: u64) -> (u64, u64, u64) {
   // The parts are split off first, so that none has to wait for another's pairs.
   above = over_100_million(number)
-  (low, _) = last_eight(number - above * 100_000_000)
-  (middle, _) = last_eight(above)
-  (high, _) = last_four(over_100_million(above), 0)
+  low = last_eight(number - above * 100_000_000).word()
+  middle = last_eight(above).word()
+  high = last_four(over_100_million(above), 0).word()
   (low, middle, high)
 }
 
-// Does what `last_eight` does for four digits, and leaves `place` bytes empty to their right.
-pub inline fn last_four(number: u64, place: Int) -> (u64, u64) {
+// Splits off four digits, and leaves `place` bytes empty to their right.
+pub inline fn last_four(number: u64, place: Int) -> Split {
   require 0 <= place <= 4
 
-  (low, above) = last_pair(number, place)
-  (high, rest) = last_pair(above, place + 2)
-  (low | high, rest)
+  first = last_pair(number, place)
+  first.join(last_pair(first.high, place + 2))
+}
+
+// Adds the digits that were split off next.
+inline fn Split.join(self, next: Split) -> Split {
+  Split { number: @number, low: @low | next.low, high: next.high }
 }
 
 // One multiplication gives both the quotient and the pair. The product's high half is the whole
 // part of number / 100, and its low half is the fraction, whose top seven bits tell the hundred
 // remainders apart.
-inline fn last_pair(number: u64, place: Int) -> (u64, u64) {
+inline fn last_pair(number: u64, place: Int) -> Split {
   require 0 <= place <= 6
 
   hundredth: u64 = 0x028f_5c28_f5c2_8f5d  // 2^64 / 100, rounded up
   fraction = Int((number *% hundredth) >> 57)
-  (spaced_pairs.load_le64(fraction * 8 + place), number.mul_high(hundredth))
+  low = spaced_pairs.load_le64(fraction * 8 + place)
+  Split { number, low, high: number.mul_high(hundredth) }
 }
 
 // A word for each fraction of 128, which ends with its pair. The bytes between the pairs are empty,

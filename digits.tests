@@ -49,7 +49,8 @@ fn expect_plain_word(number: u64) {
     rest /= 10
   }
 
-  expect last_eight(number) == (word, rest)
+  split = last_eight(number)
+  expect (split.word(), split.rest()) == (word, rest)
 }
 
 test "every pair is right in every place of a word" {

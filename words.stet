@@ -25,7 +25,13 @@ pub type Layout {
 
   // The narrowest field that `write_short` takes, or `no_field`.
   short_needs: [Need; digits.max_count],
+
+  // The settings that it was made for, which only the claims read.
+  pub readonly widths: ProofOnly<[Width; digits.max_count]>,
 }
+  claim every i, need in @short_needs {
+    need == no_field or (i < digits.max_short_count and need == max(@widths[i], 8))
+  }
 
 type Carried = Int where 0 <= it <= 2
 type Need = Int where 8 <= it <= no_field
@@ -45,6 +51,8 @@ pub fn Layout.new(
   fill: u8,
   align: Align,
 ) -> Layout {
+  claim result.widths == widths
+
   fills = u64(fill) * 0x0101_0101_0101_0101
   var blanks = [[fills; digits.max_count]; 2], spreads = [Spread { staying: 0, moved: 0 }; 2]
   for word in 0..2 {
@@ -66,7 +74,17 @@ pub fn Layout.new(
 
   carried = Int(size < 4) + Int(size < 8)
   carry = 0 -% last_bytes[carried]
-  Layout { blanks, spreads, carried, carry, fills, align, can_spread, short_needs }
+  Layout {
+    blanks,
+    spreads,
+    carried,
+    carry,
+    fills,
+    align,
+    can_spread,
+    short_needs,
+    widths: proof_only(widths),
+  }
 }
 
 // The masks for the last 0 to 8 bytes of a word.
@@ -100,17 +118,21 @@ fn zeros_and_spread(groups: Groups?, word: Int) -> (u64, Spread) {
 // Writes a number of up to twelve digits and two words of text, in a field of 8 to 24 bytes.
 // Returns false, with nothing changed, for any other.
 pub inline fn Layout.write_short(self, edit field: [u8], number: u64, count: digits.Count) -> Bool {
+  proved require count == digits.count(number)
+  claim if result { @widths[count - 1] <= field.size } else { field == old field }
+
   // This comes before any branch, so that the compiler can reuse it for the number's next field.
-  (low, rest) = digits.last_eight(number)
+  eight = digits.last_eight(number)
 
   // The size is tested first, since it's easy to predict even when the numbers aren't.
   need = @short_needs[count - 1]
   if field.size > 24 or field.size < need { return false }
 
+  low = eight.word()
   last = @spreads[0].apply(low) | @blanks[0][count - 1]
   var first = low *% @carry
   if number >= 100_000_000 {
-    first = @spreads[1].apply(first | digits.last_four(rest, @carried).0)
+    first = @spreads[1].apply(first | digits.last_four(eight.rest(), @carried).word())
   }
 
   @store_two(edit field, need, first | @blanks[1][count - 1], last)
@@ -148,12 +170,13 @@ pub inline fn Layout.write_narrow(
   width: Width,
 ) -> Bool {
   require width <= field.size
+  proved require count == digits.count(number), count <= width
 
   largest = if @align == :left { 24 } else { 7 }
   if field.size > largest or width >= 8 or not @can_spread { return false }
 
   // The fill to the left of the text wraps around to its right.
-  text = @spreads[0].apply(digits.last_eight(number).0) | @blanks[0][count - 1]
+  text = @spreads[0].apply(digits.last_eight(number).word()) | @blanks[0][count - 1]
   end = if @align == :left { width } else { field.size }
   word = text.rotate_left((end * 8) & 63)
   match field.size {
