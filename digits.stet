@@ -141,27 +141,41 @@ pub inline fn Split.rest(self) -> u64 {
 }
 
 pub inline fn last_eight(number: u64) -> Split {
+  claim result.is_of(number, 8, 0)
+
   first = last_four(number, 0)
-  first.join(last_four(first.high, 4))
+  next = last_four(first.high, 4)
+  proof splits_join(first, next, 4, 0)
+  first.join(next)
 }
 
 // Returns all twenty digits of any number: the last eight, the eight before those, and the first
 // four.
 pub inline fn all_twenty(number: u64) -> (u64, u64, u64) {
+  claim has_digits(result.0, number, 8, 0)
+  claim has_digits(result.1, drop_digits(number, 8), 8, 0)
+  claim has_digits(result.2, drop_digits(number, 16), 4, 0)
+
   // The parts are split off first, so that none has to wait for another's pairs.
   above = over_100_million(number)
   low = last_eight(number - above * 100_000_000).word()
   middle = last_eight(above).word()
   high = last_four(over_100_million(above), 0).word()
+  proof drop_eight(number)
+  proof drop_eight(above)
+  proof drops_add_up(number, 8, 8)
   (low, middle, high)
 }
 
 // Splits off four digits, and leaves `place` bytes empty to their right.
 pub inline fn last_four(number: u64, place: Int) -> Split {
   require 0 <= place <= 4
+  claim result.is_of(number, 4, place)
 
   first = last_pair(number, place)
-  first.join(last_pair(first.high, place + 2))
+  next = last_pair(first.high, place + 2)
+  proof splits_join(first, next, 2, place)
+  first.join(next)
 }
 
 // Adds the digits that were split off next.
@@ -174,10 +188,20 @@ inline fn Split.join(self, next: Split) -> Split {
 // remainders apart.
 inline fn last_pair(number: u64, place: Int) -> Split {
   require 0 <= place <= 6
+  claim result.is_of(number, 2, place)
 
   hundredth: u64 = 0x028f_5c28_f5c2_8f5d  // 2^64 / 100, rounded up
   fraction = Int((number *% hundredth) >> 57)
   low = spaced_pairs.load_le64(fraction * 8 + place)
+  prove if number < short_limit { number.mul_high(hundredth) == number / 100 }
+  prove if number < short_limit {
+    number *% hundredth == number * hundredth - ((number / 100) << 64)
+  }
+
+  prove if number < short_limit { fraction == number % 100 * 128 / 100 }
+  proof pair_is_spaced(number % 100)
+  proof loaded_word_has_bytes(spaced_pairs, fraction * 8 + place)
+  prove digit(number, 0) == number % 100 % 10, digit(number, 1) == number % 100 / 10
   Split { number, low, high: number.mul_high(hundredth) }
 }
 
@@ -240,9 +264,69 @@ inline fn split_in_pairs(number: u64) -> (u64, u64) {
 
 // What's left of a number after dividing it by ten, so many times.
 pub spec fn drop_digits(number: Int, times: Int) -> Int {
+  claim if number >= 0 { 0 <= result <= number }
   decreases max(times, 0)
 
   if times <= 0 or number == 0 { number } else { drop_digits(number / 10, times - 1) }
+}
+
+// A number's digit at a place, which is counted from the right.
+pub spec fn digit(number: Int, place: Int) -> Int { drop_digits(number, place) % 10 }
+
+// The byte of a word that has `place` bytes to its right.
+pub spec fn byte_at(word: u64, place: Int) -> u8 {
+  require 0 <= place < 8
+
+  byte_of(word, 7 - place)
+}
+
+// Whether a word has a number's last `count` digits, with `place` bytes to their right, and is
+// otherwise empty.
+pub spec fn has_digits(word: u64, number: Int, count: Int, place: Int) -> Bool {
+  every at in 0..8 {
+    byte_at(word, at) == if place <= at < place + count { digit(number, at - place) } else { 0 }
+  }
+}
+
+// Whether this is a split of `number`, and is right if that's short.
+pub spec fn Split.is_of(self, number: u64, count: Int, place: Int) -> Bool {
+  @number == number
+    and (number >= short_limit
+      or has_digits(@low, number, count, place) and @high == drop_digits(number, count))
+}
+
+proof fn splits_join(first: Split, next: Split, count: Int, place: Int) {
+  require count >= 0
+  require first.is_of(first.number, count, place), next.is_of(first.high, count, place + count)
+  claim first.join(next).is_of(first.number, 2 * count, place)
+
+  drops_add_up(first.number, count, count)
+  or_goes_by_bytes(first.low, next.low)
+  prove every i in 0..count {
+    digit(drop_digits(first.number, count), i) == digit(first.number, count + i)
+  } by {
+    drops_add_up(first.number, count, i)
+  }
+}
+
+proof fn pair_is_spaced(pair: Int) {
+  require 0 <= pair < 100
+  claim every at in 0..14 {
+    spaced_pairs[pair * 128 / 100 * 8 + at]
+      == if at == 6 { pair / 10 } else if at == 7 { pair % 10 } else { 0 }
+  }
+}
+
+pub proof fn or_goes_by_bytes(a: u64, b: u64) {
+  claim every place in 0..8 {
+    byte_at(a | b, place) == byte_at(a, place) | byte_at(b, place)
+  }
+}
+
+proof fn drop_eight(number: Int) {
+  require number >= 0
+  claim drop_digits(number, 8) == number / 100_000_000
+  claim every place in 0..8 { digit(number % 100_000_000, place) == digit(number, place) }
 }
 
 proof fn drop_four_more(number: Int, times: Int) {
