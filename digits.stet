@@ -344,3 +344,16 @@ pub proof fn drops_add_up(number: Int, first: Int, more: Int) {
 
   if first > 0 { drops_add_up(number / 10, first - 1, more) }
 }
+
+// A number has only zeros to the left of its own digits.
+pub proof fn none_past_count(number: u64) {
+  claim every place: Int {
+    if place >= count(number) { drop_digits(number, place) == 0 }
+  }
+
+  prove every place: Int {
+    if place >= count(number) { drop_digits(number, place) == 0 }
+  } by {
+    if place >= count(number) { drops_add_up(number, count(number), place - count(number)) }
+  }
+}

@@ -107,6 +107,7 @@ pub inline fn Format.write(self, edit field: [u8], number: u64) fails TooNarrow 
   if @layout.write_narrow(edit field, number, count, width) { return }
   if shuffled.takes_field(field.size) {
     @pattern.write(edit field, number, width)
+    prove every i, byte in field { byte == @field_byte(number, field.size, i) }
   } else {
     @write_by_groups(edit field, number, width)
   }
@@ -203,10 +204,37 @@ spec fn Format.field_byte(self, number: u64, field_size: Int, index: Int) -> Int
 }
 
 // The byte of a number's text that has `after` bytes to its right.
-spec fn text_byte(number: u64, groups: Groups?, after: Int) -> Int {
+internal spec fn text_byte(number: u64, groups: Groups?, after: Int) -> Int {
   g = groups else return '0' + digits.drop_digits(number, after) % 10
   if after % (g.size + 1) == g.size { return g.separator }
   '0' + digits.drop_digits(number, after - after / (g.size + 1)) % 10
+}
+
+// The same for a text of this width that has endless fill on both sides, which is how the two fast
+// ways think of a field.
+internal spec fn padded_byte(
+  number: u64,
+  groups: Groups?,
+  fill: u8,
+  width: Int,
+  after: Int,
+) -> Int {
+  if 0 <= after < width { text_byte(number, groups, after) } else { fill }
+}
+
+// Whether a field has that text at one end, and fill in the rest.
+internal spec fn shows(
+  field: [u8],
+  number: u64,
+  groups: Groups?,
+  fill: u8,
+  align: Align,
+  width: Int,
+) -> Bool {
+  end = if align == :left { width } else { field.size }
+  every i, byte in field {
+    byte == padded_byte(number, groups, fill, width, end - 1 - i)
+  }
 }
 
 // What `text_byte` comes to in the next group and its separator, after `done` whole groups.

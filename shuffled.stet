@@ -3,7 +3,7 @@
 // which is a vector shuffle for every sixteen bytes.
 
 import ./digits
-import ./numbering { Align, Groups }
+import ./numbering { Align, Groups, shows, text_byte }
 
 const chunk_size = 16
 const max_field = 2 * chunk_size
@@ -25,14 +25,31 @@ pub type Pattern {
 
   // The first word of a source, if its digits are all zero.
   marks: u64,
-  align: Align,
+  pub readonly align: Align,
+
+  // The other settings that it was made for, which only the claims read.
+  pub readonly groups: ProofOnly<Groups?>,
+  pub readonly fill: ProofOnly<u8>,
 }
+  claim every i, pick in @picks {
+    pick == if i < max_field { text_pick(@groups, max_field - 1 - i) } else { fill_pick }
+  }
+  claim has_marks(@marks, @groups, @fill)
 
 pub fn Pattern.new(groups: Groups?, fill: u8, align: Align) -> Pattern {
+  claim result.groups == groups, result.fill == fill, result.align == align
+
   var picks: [Pick; 2 * max_field] = [fill_pick; 2 * max_field]
   picks[..max_field].copy_from(text_picks[min(groups?.size else max_field, max_field) - 1])
+  proof table_has_picks(groups)
   separator = groups?.separator else 0
-  Pattern { picks, marks: (digits.zeros <<% 16) | (u64(separator) << 8) | u64(fill), align }
+  Pattern {
+    picks,
+    marks: (digits.zeros <<% 16) | (u64(separator) << 8) | u64(fill),
+    align,
+    groups: proof_only(groups),
+    fill: proof_only(fill),
+  }
 }
 
 // The picks for the last bytes of an endless text, by the size of its groups less one. The last are
@@ -62,12 +79,16 @@ pub inline fn takes_field(size: Size) -> Bool { chunk_size <= size <= max_field 
 // `width` is the size of the number's text.
 pub simd fn Pattern.write(self, edit field: [u8], number: u64, width: Size) {
   require chunk_size <= field.size <= max_field, width <= field.size
+  claim shows(field, number, @groups, @fill, @align, width)
 
   (low, middle, high) = digits.all_twenty(number)
   var source: Source = [0; 32]
   source.store_le64(0, high | @marks)
   source.store_le64(8, middle | digits.zeros)
   source.store_le64(16, low | digits.zeros)
+
+  proof source_is_right(source, low, middle, high, @marks, number, @groups, @fill)
+  proof picks_are_right(source, number, @groups, @fill)
 
   // The two chunks overlap, unless the field is as large as it can be.
   end = if @align == :left { width } else { field.size }
@@ -85,9 +106,24 @@ inline fn Pattern.write_chunk(
   end: Size,
 ) {
   require at + chunk_size <= field.size <= max_field, start <= end <= field.size
+  claim every i, byte in field {
+    byte
+      == if i < at or i >= at + chunk_size {
+        (old field)[i]
+      } else if start <= i < end {
+        source[text_pick(@groups, end - 1 - i)]
+      } else {
+        source[fill_pick]
+      }
+  }
 
   var picks = [u8(0); chunk_size], bytes = [u8(0); chunk_size]
   for k in 0..chunk_size {
+    invariant every j in 0..k {
+      picks[j]
+        == if start <= at + j < end { text_pick(@groups, end - 1 - at - j) } else { fill_pick }
+    }
+
     picks[k] = @picks[max_field - end + at + k] & text_mask[max_field - start + at + k]
   }
 
@@ -102,4 +138,80 @@ fn make_text_mask() -> [u8; 2 * max_field] {
   var mask = [u8(0); 2 * max_field]
   mask[max_field..].fill(0xff)
   mask
+}
+
+// The rest of this file is for the claims above and their proofs, and is never built.
+
+// The pick for the byte of an endless text that has `after` bytes to its right.
+spec fn text_pick(groups: Groups?, after: Int) -> Int {
+  require after >= 0
+  claim separator_pick <= result <= last_digit_pick
+
+  if groups is some(g) and after % (g.size + 1) == g.size { return separator_pick }
+  place = if groups is some(g) { after - after / (g.size + 1) } else { after }
+  if place < digits.max_count { last_digit_pick - place } else { zero_pick }
+}
+
+spec fn has_marks(marks: u64, groups: Groups?, fill: u8) -> Bool {
+  byte_of(marks, fill_pick) == fill
+    and byte_of(marks, separator_pick) == (groups?.separator else 0)
+    and every k in zero_pick..8 { byte_of(marks, k) == '0' }
+}
+
+spec fn is_source(source: Source, number: u64, groups: Groups?, fill: u8) -> Bool {
+  source[fill_pick] == fill
+    and source[separator_pick] == (groups?.separator else 0)
+    and source[zero_pick] == '0'
+    and every place in 0..digits.max_count {
+      source[last_digit_pick - place] == '0' + digits.digit(number, place)
+    }
+}
+
+proof fn table_has_picks(groups: Groups?) {
+  spec row = text_picks[min(groups?.size else max_field, max_field) - 1]
+  claim every i, pick in row { pick == text_pick(groups, max_field - 1 - i) }
+}
+
+proof fn source_is_right(
+  source: Source,
+  low: u64,
+  middle: u64,
+  high: u64,
+  marks: u64,
+  number: u64,
+  groups: Groups?,
+  fill: u8,
+) {
+  require digits.has_digits(low, number, 8, 0)
+  require digits.has_digits(middle, digits.drop_digits(number, 8), 8, 0)
+  require digits.has_digits(high, digits.drop_digits(number, 16), 4, 0)
+  require has_marks(marks, groups, fill)
+  require every k in 0..8 { source[k] == byte_of(high | marks, k) }
+  require every k in 0..8 { source[8 + k] == byte_of(middle | digits.zeros, k) }
+  require every k in 0..8 { source[16 + k] == byte_of(low | digits.zeros, k) }
+  claim is_source(source, number, groups, fill)
+
+  digits.or_goes_by_bytes(high, marks)
+  digits.or_goes_by_bytes(middle, digits.zeros)
+  digits.or_goes_by_bytes(low, digits.zeros)
+  prove every place in 0..8 {
+    digits.digit(digits.drop_digits(number, 8), place) == digits.digit(number, 8 + place)
+  } by {
+    digits.drops_add_up(number, 8, place)
+  }
+
+  prove every place in 0..4 {
+    digits.digit(digits.drop_digits(number, 16), place) == digits.digit(number, 16 + place)
+  } by {
+    digits.drops_add_up(number, 16, place)
+  }
+}
+
+proof fn picks_are_right(source: Source, number: u64, groups: Groups?, fill: u8) {
+  require is_source(source, number, groups, fill)
+  claim every after in 0..max_field {
+    source[text_pick(groups, after)] == text_byte(number, groups, after)
+  }
+
+  digits.none_past_count(number)
 }
