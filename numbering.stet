@@ -189,7 +189,7 @@ inline fn write_grouped(edit text: [u8], number: u64, size: GroupSize, separator
 // The rest of this file is for the claims above and their proofs, and is never built.
 
 // The bytes that so many digits take, with a separator between each group and the next.
-spec fn text_width(count: Int, groups: Groups?) -> Int {
+internal spec fn text_width(count: Int, groups: Groups?) -> Int {
   if groups is some(g) { count + count.ceil_div(g.size) - 1 } else { count }
 }
 

@@ -4,8 +4,8 @@
 // digit as '0', and fill to its left. ORing the digits' values into it gives the number's text.
 // Both are held in words (see digits.stet), and word 0 is the last eight bytes.
 
-import ./digits
-import ./numbering { Align, Groups, Width }
+import ./digits { byte_at }
+import ./numbering { Align, Groups, Width, padded_byte, shows, text_byte, text_width }
 
 // What a format needs in order to write by words. Its arrays go by the count of digits, less one.
 pub type Layout {
@@ -18,7 +18,7 @@ pub type Layout {
   carry: u64,
 
   fills: u64,
-  align: Align,
+  pub readonly align: Align,
 
   // Groups of one or two would need more than one move in a word, so they aren't written here.
   can_spread: Bool,
@@ -26,11 +26,29 @@ pub type Layout {
   // The narrowest field that `write_short` takes, or `no_field`.
   short_needs: [Need; digits.max_count],
 
-  // The settings that it was made for, which only the claims read.
+  // The other settings that it was made for, which only the claims read.
+  pub readonly groups: ProofOnly<Groups?>,
+  pub readonly fill: ProofOnly<u8>,
   pub readonly widths: ProofOnly<[Width; digits.max_count]>,
 }
   claim every i, need in @short_needs {
-    need == no_field or (i < digits.max_short_count and need == max(@widths[i], 8))
+    need == no_field
+      or (i < digits.max_short_count
+        and need == max(@widths[i], 8)
+        and @can_spread
+        and @widths[i] <= 16
+        and (@widths[i] >= 8 or @align == :right))
+  }
+  claim @can_spread == (group_size(@groups) >= 3)
+  claim every place in 0..8 { byte_at(@fills, place) == @fill }
+  claim @carried == carried_by(@groups), @carry == 0 -% last_bytes[@carried]
+  claim every word in 0..2 { is_spread(@spreads[word], @groups, word) }
+  claim if @can_spread {
+    every word in 0..2 {
+      every i in 0..digits.max_count {
+        is_blank(@blanks[word][i], @groups, @fill, @widths[i], word)
+      }
+    }
   }
 
 type Carried = Int where 0 <= it <= 2
@@ -51,15 +69,41 @@ pub fn Layout.new(
   fill: u8,
   align: Align,
 ) -> Layout {
-  claim result.widths == widths
+  claim result.widths == widths, result.groups == groups
+  claim result.fill == fill, result.align == align
 
   fills = u64(fill) * 0x0101_0101_0101_0101
+  prove every place in 0..8 { byte_at(fills, place) == fill }
   var blanks = [[fills; digits.max_count]; 2], spreads = [Spread { staying: 0, moved: 0 }; 2]
   for word in 0..2 {
+    invariant every done in 0..word { is_spread(spreads[done], groups, done) }
+    invariant if group_size(groups) >= 3 {
+      every done in 0..word {
+        every i in 0..digits.max_count { is_blank(blanks[done][i], groups, fill, widths[i], done) }
+      }
+    }
+
+    invariant every later in word..2 {
+      every i in 0..digits.max_count { blanks[later][i] == fills }
+    }
+
     (zeros, spread) = zeros_and_spread(groups, word)
     spreads[word] = spread
+    spec before = blanks
     for i, width in widths {
-      blanks[word][i] ^= (zeros ^ fills) & last_bytes[(width - word * 8).clamp(0, 8)]
+      invariant blanks[1 - word] == before[1 - word]
+      invariant every later in i..digits.max_count { blanks[word][later] == fills }
+      invariant if group_size(groups) >= 3 {
+        every done in 0..i {
+          is_blank(blanks[word][done], groups, fill, widths[done], word)
+        }
+      }
+
+      shown = (width - word * 8).clamp(0, 8)
+      blanks[word][i] ^= (zeros ^ fills) & last_bytes[shown]
+      proof mask_chooses(fills, zeros, shown)
+      prove blanks[word][i] == fills ^ ((zeros ^ fills) & last_bytes[shown])
+      prove if group_size(groups) >= 3 { is_blank(blanks[word][i], groups, fill, width, word) }
     }
   }
 
@@ -83,6 +127,8 @@ pub fn Layout.new(
     align,
     can_spread,
     short_needs,
+    groups: proof_only(groups),
+    fill: proof_only(fill),
     widths: proof_only(widths),
   }
 }
@@ -99,6 +145,13 @@ fn make_last_bytes() -> [u64; 9] {
 // Returns one word of an endless text of zeros, and where the digits go in that word.
 fn zeros_and_spread(groups: Groups?, word: Int) -> (u64, Spread) {
   require 0 <= word < 2
+  claim if group_size(groups) >= 3 {
+    every place in 0..8 {
+      byte_at(result.0, place) == text_byte(0, groups, word * 8 + place)
+    }
+  }
+
+  claim is_spread(result.1, groups, word)
 
   var zeros = digits.zeros
   g = groups else return (zeros, Spread { staying: u64.max_value(), moved: 0 })
@@ -107,6 +160,9 @@ fn zeros_and_spread(groups: Groups?, word: Int) -> (u64, Spread) {
   nearest = g.size - word * 8 % (g.size + 1)
   first = min(nearest, 8)
   second = min(nearest + g.size + 1, 8)
+  proof separators_are_placed(g, word)
+  proof marks_are_placed(g.separator, first, second)
+  proof masks_are_placed(first, second)
   for place in [first, second] {
     if place < 8 { zeros ^= u64('0' ^ g.separator) << (56 - place * 8) }
   }
@@ -204,4 +260,79 @@ inline fn store_cut(edit field: [u8], end: Size, word: u64) {
   require field.size >= 8
 
   field.store_le64(0, word.rotate_left((end * 8) & 63))
+}
+
+// The rest of this file is for the claims above and their proofs, and is never built.
+
+// No groups look like one that's too large to show.
+spec fn group_size(groups: Groups?) -> Int { groups?.size else digits.max_count }
+
+spec fn carried_by(groups: Groups?) -> Int {
+  if group_size(groups) < 4 { 2 } else if group_size(groups) < 8 { 1 } else { 0 }
+}
+
+// The place of a word's first or second separator, or 8 if that's beyond the word.
+spec fn first_separator(groups: Groups?, word: Int) -> Int {
+  g = groups else return 8
+  min(g.size - word * 8 % (g.size + 1), 8)
+}
+
+spec fn second_separator(groups: Groups?, word: Int) -> Int {
+  min(first_separator(groups, word) + group_size(groups) + 1, 8)
+}
+
+// Whether a mask covers just the places in `from..to`.
+spec fn covers(mask: u64, from: Int, to: Int) -> Bool {
+  every place in 0..8 {
+    byte_at(mask, place) == if from <= place < to { 0xff } else { 0 }
+  }
+}
+
+spec fn is_spread(spread: Spread, groups: Groups?, word: Int) -> Bool {
+  first = first_separator(groups, word)
+  covers(spread.staying, 0, first)
+    and covers(spread.moved, first + 1, second_separator(groups, word))
+}
+
+// A blank is a word of zero's text.
+spec fn is_blank(blank: u64, groups: Groups?, fill: u8, width: Int, word: Int) -> Bool {
+  every place in 0..8 {
+    byte_at(blank, place) == padded_byte(0, groups, fill, width, word * 8 + place)
+  }
+}
+
+proof fn mask_chooses(outside: u64, inside: u64, count: Int) {
+  require 0 <= count <= 8
+  claim every place in 0..8 {
+    byte_at(outside ^ ((inside ^ outside) & last_bytes[count]), place)
+      == byte_at(if place < count { inside } else { outside }, place)
+  }
+}
+
+proof fn masks_are_placed(first: Int, second: Int) {
+  require 0 <= first <= second <= 8
+  claim covers(last_bytes[first], 0, first)
+  claim covers(last_bytes[second] & ~last_bytes[min(first + 1, 8)], first + 1, second)
+}
+
+spec fn marked(word: u64, separator: u8, place: Int) -> u64 {
+  if 0 <= place < 8 { word ^ (u64('0' ^ separator) <<% (56 - place * 8)) } else { word }
+}
+
+proof fn marks_are_placed(separator: u8, first: Int, second: Int) {
+  require 0 <= first <= second <= 8, first < second or first == 8
+  claim every place in 0..8 {
+    byte_at(marked(marked(digits.zeros, separator, first), separator, second), place)
+      == if place == first or place == second { separator } else { '0' }
+  }
+}
+
+proof fn separators_are_placed(groups: Groups, word: Int) {
+  require 0 <= word < 2
+  claim if groups.size >= 3 {
+    every place in 0..8 {
+      ((word * 8 + place) % (groups.size + 1) == groups.size)
+        == (place == first_separator(groups, word) or place == second_separator(groups, word))
+    }
+  }
 }
