@@ -296,16 +296,33 @@ pub spec fn Split.is_of(self, number: u64, count: Int, place: Int) -> Bool {
 }
 
 proof fn splits_join(first: Split, next: Split, count: Int, place: Int) {
-  require count >= 0
+  require count >= 0, place >= 0
   require first.is_of(first.number, count, place), next.is_of(first.high, count, place + count)
   claim first.join(next).is_of(first.number, 2 * count, place)
 
   drops_add_up(first.number, count, count)
-  or_goes_by_bytes(first.low, next.low)
-  prove every i in 0..count {
-    digit(drop_digits(first.number, count), i) == digit(first.number, count + i)
+  if first.number < short_limit {
+    runs_join(first.low, next.low, first.number, count, count, place)
+  }
+}
+
+// ORing a number's next digits into a word of its last ones gives a word of both.
+pub proof fn runs_join(low: u64, high: u64, number: Int, count: Int, more: Int, place: Int) {
+  require count >= 0, more >= 0, place >= 0
+  require has_digits(low, number, count, place)
+  require has_digits(high, drop_digits(number, count), more, place + count)
+  claim has_digits(low | high, number, count + more, place)
+
+  or_goes_by_bytes(low, high)
+  digits_after_drop(number, count)
+}
+
+pub proof fn digits_after_drop(number: Int, dropped: Int) {
+  require dropped >= 0
+  claim every place in 0..8 {
+    digit(drop_digits(number, dropped), place) == digit(number, dropped + place)
   } by {
-    drops_add_up(first.number, count, i)
+    drops_add_up(number, dropped, place)
   }
 }
 

@@ -194,17 +194,14 @@ proof fn source_is_right(
   digits.or_goes_by_bytes(high, marks)
   digits.or_goes_by_bytes(middle, digits.zeros)
   digits.or_goes_by_bytes(low, digits.zeros)
+  digits.digits_after_drop(number, 8)
+  digits.digits_after_drop(number, 16)
   prove every place in 0..8 {
-    digits.digit(digits.drop_digits(number, 8), place) == digits.digit(number, 8 + place)
-  } by {
-    digits.drops_add_up(number, 8, place)
+    source[last_digit_pick - place] == '0' + digits.digit(number, place)
   }
 
-  prove every place in 0..4 {
-    digits.digit(digits.drop_digits(number, 16), place) == digits.digit(number, 16 + place)
-  } by {
-    digits.drops_add_up(number, 16, place)
-  }
+  prove every place in 0..8 { source[15 - place] == '0' + digits.digit(number, 8 + place) }
+  prove every place in 0..4 { source[7 - place] == '0' + digits.digit(number, 16 + place) }
 }
 
 proof fn picks_are_right(source: Source, number: u64, groups: Groups?, fill: u8) {
