@@ -92,7 +92,7 @@ pub inline fn Format.write(self, edit field: [u8], number: u64) fails TooNarrow 
     fails TooNarrow { needed, available } and needed == @width(number) and available == field.size
   }
 
-  tested claim if succeeds {
+  claim if succeeds {
     every i, byte in field { byte == @field_byte(number, field.size, i) }
   }
 
@@ -107,7 +107,6 @@ pub inline fn Format.write(self, edit field: [u8], number: u64) fails TooNarrow 
   if @layout.write_narrow(edit field, number, count, width) { return }
   if shuffled.takes_field(field.size) {
     @pattern.write(edit field, number, width)
-    prove every i, byte in field { byte == @field_byte(number, field.size, i) }
   } else {
     @write_by_groups(edit field, number, width)
   }

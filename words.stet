@@ -263,15 +263,49 @@ pub inline fn Layout.write_narrow(
   width: Width,
 ) -> Bool {
   require width <= field.size
-  proved require count == digits.count(number), count <= width
+  proved require count == digits.count(number), width == @widths[count - 1]
+  proved require width >= text_width(count, @groups)
+  claim if result {
+    shows(field, number, @groups, @fill, @align, width)
+  } else {
+    field == old field
+  }
 
   largest = if @align == :left { 24 } else { 7 }
   if field.size > largest or width >= 8 or not @can_spread { return false }
 
   // The fill to the left of the text wraps around to its right.
-  text = @spreads[0].apply(digits.last_eight(number).word()) | @blanks[0][count - 1]
+  low = digits.last_eight(number).word()
+  text = @spreads[0].apply(low) | @blanks[0][count - 1]
+  proof last_word_is_spread(@spreads[0], low, number, @groups)
+  proof digits_fill_blank(
+    @spreads[0].apply(low),
+    @blanks[0][count - 1],
+    number,
+    @groups,
+    @fill,
+    width,
+    0,
+  )
   end = if @align == :left { width } else { field.size }
   word = text.rotate_left((end * 8) & 63)
+  proof rotation_goes_by_bytes(text, end)
+  prove every i in 0..min(field.size, 8) {
+    byte_of(word, i) == padded_byte(number, @groups, @fill, width, end - 1 - i)
+  }
+
+  @store_one(edit field, width, word)
+  true
+}
+
+// Sets a whole field from the word that it begins with. `width` is only read if the field is a word
+// or longer, and then the text is at its left.
+inline fn Layout.store_one(self, edit field: [u8], width: Width, word: u64) {
+  require width <= field.size, width < 8
+  claim every i, byte in field {
+    byte == if field.size < 8 or i < width { byte_of(word, i) } else { @fill }
+  }
+
   match field.size {
     1..=3 => {
       for at in [0, field.size >> 1, field.size - 1] { field[at] = u8.wrap(word >> (at * 8)) }
@@ -287,8 +321,6 @@ pub inline fn Layout.write_narrow(
       for at in width..field.size { field[at] = u8.wrap(@fills) }
     }
   }
-
-  true
 }
 
 // Stores the word that the field's left edge cuts through, for a text that ends at `end`. The bytes
