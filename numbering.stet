@@ -106,7 +106,7 @@ pub inline fn Format.write(self, edit field: [u8], number: u64) fails TooNarrow 
   if width > field.size { fail TooNarrow { needed: width, available: field.size } }
   if @layout.write_narrow(edit field, number, count, width) { return }
   if shuffled.takes_field(field.size) {
-    @pattern.write(edit field, number, width)
+    @pattern.write(edit field, number, width, proof_only(@groups), proof_only(@fill))
   } else {
     @write_by_groups(edit field, number, width)
   }

@@ -26,30 +26,16 @@ pub type Pattern {
   // The first word of a source, if its digits are all zero.
   marks: u64,
   pub readonly align: Align,
-
-  // The other settings that it was made for, which only the claims read.
-  pub readonly groups: ProofOnly<Groups?>,
-  pub readonly fill: ProofOnly<u8>,
 }
-  claim every i, pick in @picks {
-    pick == if i < max_field { text_pick(@groups, max_field - 1 - i) } else { fill_pick }
-  }
-  claim has_marks(@marks, @groups, @fill)
 
 pub fn Pattern.new(groups: Groups?, fill: u8, align: Align) -> Pattern {
-  claim result.groups == groups, result.fill == fill, result.align == align
+  claim result.is_for(groups, fill), result.align == align
 
   var picks: [Pick; 2 * max_field] = [fill_pick; 2 * max_field]
   picks[..max_field].copy_from(text_picks[min(groups?.size else max_field, max_field) - 1])
   proof table_has_picks(groups)
   separator = groups?.separator else 0
-  Pattern {
-    picks,
-    marks: (digits.zeros <<% 16) | (u64(separator) << 8) | u64(fill),
-    align,
-    groups: proof_only(groups),
-    fill: proof_only(fill),
-  }
+  Pattern { picks, marks: (digits.zeros <<% 16) | (u64(separator) << 8) | u64(fill), align }
 }
 
 // The picks for the last bytes of an endless text, by the size of its groups less one. The last are
@@ -76,10 +62,19 @@ fn make_text_picks() -> [[Pick; max_field]; max_field] {
 
 pub inline fn takes_field(size: Size) -> Bool { chunk_size <= size <= max_field }
 
-// `width` is the size of the number's text.
-pub simd fn Pattern.write(self, edit field: [u8], number: u64, width: Size) {
+// `width` is the size of the number's text. `groups` and `fill` are only for the claim. As fields
+// of a Pattern, they would make `Format.new` too large to be inlined, and slower by half.
+pub simd fn Pattern.write(
+  self,
+  edit field: [u8],
+  number: u64,
+  width: Size,
+  groups: ProofOnly<Groups?>,
+  fill: ProofOnly<u8>,
+) {
   require chunk_size <= field.size <= max_field, width <= field.size
-  claim shows(field, number, @groups, @fill, @align, width)
+  proved require @is_for(groups, fill)
+  claim shows(field, number, groups, fill, @align, width)
 
   (low, middle, high) = digits.all_twenty(number)
   var source: Source = [0; 32]
@@ -87,8 +82,8 @@ pub simd fn Pattern.write(self, edit field: [u8], number: u64, width: Size) {
   source.store_le64(8, middle | digits.zeros)
   source.store_le64(16, low | digits.zeros)
 
-  proof source_is_right(source, low, middle, high, @marks, number, @groups, @fill)
-  proof picks_are_right(source, number, @groups, @fill)
+  proof source_is_right(source, low, middle, high, @marks, number, groups, fill)
+  proof picks_are_right(source, number, groups, fill)
 
   // The two chunks overlap, unless the field is as large as it can be.
   end = if @align == :left { width } else { field.size }
@@ -110,8 +105,8 @@ inline fn Pattern.write_chunk(
     byte
       == if i < at or i >= at + chunk_size {
         (old field)[i]
-      } else if start <= i < end {
-        source[text_pick(@groups, end - 1 - i)]
+      } else if start <= i {
+        source[@picks[max_field - end + i]]
       } else {
         source[fill_pick]
       }
@@ -120,8 +115,7 @@ inline fn Pattern.write_chunk(
   var picks = [u8(0); chunk_size], bytes = [u8(0); chunk_size]
   for k in 0..chunk_size {
     invariant every j in 0..k {
-      picks[j]
-        == if start <= at + j < end { text_pick(@groups, end - 1 - at - j) } else { fill_pick }
+      picks[j] == if start <= at + j { @picks[max_field - end + at + j] } else { fill_pick }
     }
 
     picks[k] = @picks[max_field - end + at + k] & text_mask[max_field - start + at + k]
@@ -141,6 +135,12 @@ fn make_text_mask() -> [u8; 2 * max_field] {
 }
 
 // The rest of this file is for the claims above and their proofs, and is never built.
+
+pub spec fn Pattern.is_for(self, groups: Groups?, fill: u8) -> Bool {
+  has_marks(@marks, groups, fill) and every i, pick in @picks {
+    pick == if i < max_field { text_pick(groups, max_field - 1 - i) } else { fill_pick }
+  }
+}
 
 // The pick for the byte of an endless text that has `after` bytes to its right.
 spec fn text_pick(groups: Groups?, after: Int) -> Int {

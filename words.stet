@@ -26,30 +26,32 @@ pub type Layout {
   // The narrowest field that `write_short` takes, or `no_field`.
   short_needs: [Need; digits.max_count],
 
-  // The other settings that it was made for, which only the claims read.
-  pub readonly groups: ProofOnly<Groups?>,
-  pub readonly fill: ProofOnly<u8>,
-  pub readonly widths: ProofOnly<[Width; digits.max_count]>,
+  // It's one field, since three would make `Format.new` too large to be inlined, and slower by
+  // half.
+  pub readonly given: ProofOnly<Settings>,
 }
   claim every i, need in @short_needs {
     need == no_field
       or (i < digits.max_short_count
-        and need == max(@widths[i], 8)
+        and need == max(@given.widths[i], 8)
         and @can_spread
-        and @widths[i] <= 16
-        and (@widths[i] >= 8 or @align == :right))
+        and @given.widths[i] <= 16
+        and (@given.widths[i] >= 8 or @align == :right))
   }
-  claim @can_spread == (group_size(@groups) >= 3)
-  claim every place in 0..8 { byte_at(@fills, place) == @fill }
-  claim @carried == carried_by(@groups), @carry == 0 -% last_bytes[@carried]
-  claim every word in 0..2 { is_spread(@spreads[word], @groups, word) }
+  claim @can_spread == (group_size(@given.groups) >= 3)
+  claim every place in 0..8 { byte_at(@fills, place) == @given.fill }
+  claim @carried == carried_by(@given.groups), @carry == 0 -% last_bytes[@carried]
+  claim every word in 0..2 { is_spread(@spreads[word], @given.groups, word) }
   claim if @can_spread {
     every word in 0..2 {
       every i in 0..digits.max_count {
-        is_blank(@blanks[word][i], @groups, @fill, @widths[i], word)
+        is_blank(@blanks[word][i], @given.groups, @given.fill, @given.widths[i], word)
       }
     }
   }
+
+// What a layout was made for, which only the claims read.
+pub data Settings { widths: [Width; digits.max_count], groups: Groups?, fill: u8 }
 
 type Carried = Int where 0 <= it <= 2
 type Need = Int where 8 <= it <= no_field
@@ -69,8 +71,7 @@ pub fn Layout.new(
   fill: u8,
   align: Align,
 ) -> Layout {
-  claim result.widths == widths, result.groups == groups
-  claim result.fill == fill, result.align == align
+  claim result.given == Settings { widths, groups, fill }, result.align == align
 
   fills = u64(fill) * 0x0101_0101_0101_0101
   prove every place in 0..8 { byte_at(fills, place) == fill }
@@ -127,9 +128,7 @@ pub fn Layout.new(
     align,
     can_spread,
     short_needs,
-    groups: proof_only(groups),
-    fill: proof_only(fill),
-    widths: proof_only(widths),
+    given: proof_only(Settings { widths, groups, fill }),
   }
 }
 
@@ -175,10 +174,10 @@ fn zeros_and_spread(groups: Groups?, word: Int) -> (u64, Spread) {
 // Returns false, with nothing changed, for any other.
 pub inline fn Layout.write_short(self, edit field: [u8], number: u64, count: digits.Count) -> Bool {
   proved require count == digits.count(number)
-  proved require @widths[count - 1] >= text_width(count, @groups)
-  claim if result { @widths[count - 1] <= field.size } else { field == old field }
+  proved require @given.widths[count - 1] >= text_width(count, @given.groups)
+  claim if result { @given.widths[count - 1] <= field.size } else { field == old field }
   claim if result {
-    shows(field, number, @groups, @fill, @align, @widths[count - 1])
+    shows(field, number, @given.groups, @given.fill, @align, @given.widths[count - 1])
   }
 
   // This comes before any branch, so that the compiler can reuse it for the number's next field.
@@ -191,7 +190,7 @@ pub inline fn Layout.write_short(self, edit field: [u8], number: u64, count: dig
   low = eight.word()
   last = @spreads[0].apply(low) | @blanks[0][count - 1]
   var first = low *% @carry
-  proof last_word_is_spread(@spreads[0], low, number, @groups)
+  proof last_word_is_spread(@spreads[0], low, number, @given.groups)
   proof carry_keeps_digits(low, number, @carried)
   if number >= 100_000_000 {
     next = digits.last_four(eight.rest(), @carried).word()
@@ -199,23 +198,31 @@ pub inline fn Layout.write_short(self, edit field: [u8], number: u64, count: dig
     prove eight.rest() == digits.drop_digits(number, 8), eight.rest() < digits.short_limit
     prove digits.has_digits(next, eight.rest(), 4, @carried)
     proof digits.runs_join(first, next, digits.drop_digits(number, 8 - @carried), @carried, 4, 0)
-    proof first_word_is_spread(@spreads[1], first | next, number, @groups)
+    proof first_word_is_spread(@spreads[1], first | next, number, @given.groups)
     first = @spreads[1].apply(first | next)
   } else {
-    proof carried_need_no_spread(first, number, @groups)
+    proof carried_need_no_spread(first, number, @given.groups)
   }
 
-  spec width = @widths[count - 1]
+  spec width = @given.widths[count - 1]
   proof digits_fill_blank(
     @spreads[0].apply(low),
     @blanks[0][count - 1],
     number,
-    @groups,
-    @fill,
+    @given.groups,
+    @given.fill,
     width,
     0,
   )
-  proof digits_fill_blank(first, @blanks[1][count - 1], number, @groups, @fill, width, 1)
+  proof digits_fill_blank(
+    first,
+    @blanks[1][count - 1],
+    number,
+    @given.groups,
+    @given.fill,
+    width,
+    1,
+  )
   @store_two(edit field, need, first | @blanks[1][count - 1], last)
   true
 }
@@ -232,7 +239,7 @@ inline fn Layout.store_two(self, edit field: [u8], width: Int, first: u64, last:
       } else if end - 16 <= i < end {
         byte_at(first, end - 9 - i)
       } else {
-        @fill
+        @given.fill
       }
   }
 
@@ -263,10 +270,10 @@ pub inline fn Layout.write_narrow(
   width: Width,
 ) -> Bool {
   require width <= field.size
-  proved require count == digits.count(number), width == @widths[count - 1]
-  proved require width >= text_width(count, @groups)
+  proved require count == digits.count(number), width == @given.widths[count - 1]
+  proved require width >= text_width(count, @given.groups)
   claim if result {
-    shows(field, number, @groups, @fill, @align, width)
+    shows(field, number, @given.groups, @given.fill, @align, width)
   } else {
     field == old field
   }
@@ -277,13 +284,13 @@ pub inline fn Layout.write_narrow(
   // The fill to the left of the text wraps around to its right.
   low = digits.last_eight(number).word()
   text = @spreads[0].apply(low) | @blanks[0][count - 1]
-  proof last_word_is_spread(@spreads[0], low, number, @groups)
+  proof last_word_is_spread(@spreads[0], low, number, @given.groups)
   proof digits_fill_blank(
     @spreads[0].apply(low),
     @blanks[0][count - 1],
     number,
-    @groups,
-    @fill,
+    @given.groups,
+    @given.fill,
     width,
     0,
   )
@@ -291,7 +298,7 @@ pub inline fn Layout.write_narrow(
   word = text.rotate_left((end * 8) & 63)
   proof rotation_goes_by_bytes(text, end)
   prove every i in 0..min(field.size, 8) {
-    byte_of(word, i) == padded_byte(number, @groups, @fill, width, end - 1 - i)
+    byte_of(word, i) == padded_byte(number, @given.groups, @given.fill, width, end - 1 - i)
   }
 
   @store_one(edit field, width, word)
@@ -303,7 +310,7 @@ pub inline fn Layout.write_narrow(
 inline fn Layout.store_one(self, edit field: [u8], width: Width, word: u64) {
   require width <= field.size, width < 8
   claim every i, byte in field {
-    byte == if field.size < 8 or i < width { byte_of(word, i) } else { @fill }
+    byte == if field.size < 8 or i < width { byte_of(word, i) } else { @given.fill }
   }
 
   match field.size {
