@@ -4,6 +4,8 @@
 // digit as '0', and fill to its left. ORing the digits' values into it gives the number's text.
 // Both are held in words (see digits.stet), and word 0 is the last eight bytes.
 
+part proofs/words
+
 import ./digits { byte_at }
 import ./numbering { Align, Groups, Width, padded_byte, shows, text_byte, text_width }
 
@@ -194,35 +196,14 @@ pub inline fn Layout.write_short(self, edit field: [u8], number: u64, count: dig
   proof carry_keeps_digits(low, number, @carried)
   if number >= 100_000_000 {
     next = digits.last_four(eight.rest(), @carried).word()
-    proof digits.drops_add_up(number, 8 - @carried, @carried)
-    prove eight.rest() == digits.drop_digits(number, 8), eight.rest() < digits.short_limit
-    prove digits.has_digits(next, eight.rest(), 4, @carried)
-    proof digits.runs_join(first, next, digits.drop_digits(number, 8 - @carried), @carried, 4, 0)
-    proof first_word_is_spread(@spreads[1], first | next, number, @given.groups)
+    proof first_word_is_spread(@spreads[1], first, next, number, @given.groups)
     first = @spreads[1].apply(first | next)
   } else {
     proof carried_need_no_spread(first, number, @given.groups)
   }
 
-  spec width = @given.widths[count - 1]
-  proof digits_fill_blank(
-    @spreads[0].apply(low),
-    @blanks[0][count - 1],
-    number,
-    @given.groups,
-    @given.fill,
-    width,
-    0,
-  )
-  proof digits_fill_blank(
-    first,
-    @blanks[1][count - 1],
-    number,
-    @given.groups,
-    @given.fill,
-    width,
-    1,
-  )
+  proof digits_fill_blank(self, @spreads[0].apply(low), number, 0)
+  proof digits_fill_blank(self, first, number, 1)
   @store_two(edit field, need, first | @blanks[1][count - 1], last)
   true
 }
@@ -285,15 +266,7 @@ pub inline fn Layout.write_narrow(
   low = digits.last_eight(number).word()
   text = @spreads[0].apply(low) | @blanks[0][count - 1]
   proof last_word_is_spread(@spreads[0], low, number, @given.groups)
-  proof digits_fill_blank(
-    @spreads[0].apply(low),
-    @blanks[0][count - 1],
-    number,
-    @given.groups,
-    @given.fill,
-    width,
-    0,
-  )
+  proof digits_fill_blank(self, @spreads[0].apply(low), number, 0)
   end = if @align == :left { width } else { field.size }
   word = text.rotate_left((end * 8) & 63)
   proof rotation_goes_by_bytes(text, end)
@@ -378,202 +351,5 @@ spec fn is_spread(spread: Spread, groups: Groups?, word: Int) -> Bool {
 spec fn is_blank(blank: u64, groups: Groups?, fill: u8, width: Int, word: Int) -> Bool {
   every place in 0..8 {
     byte_at(blank, place) == padded_byte(0, groups, fill, width, word * 8 + place)
-  }
-}
-
-proof fn mask_chooses(outside: u64, inside: u64, count: Int) {
-  require 0 <= count <= 8
-  claim every place in 0..8 {
-    byte_at(outside ^ ((inside ^ outside) & last_bytes[count]), place)
-      == byte_at(if place < count { inside } else { outside }, place)
-  }
-}
-
-proof fn masks_are_placed(first: Int, second: Int) {
-  require 0 <= first <= second <= 8
-  claim covers(last_bytes[first], 0, first)
-  claim covers(last_bytes[second] & ~last_bytes[min(first + 1, 8)], first + 1, second)
-}
-
-spec fn marked(word: u64, separator: u8, place: Int) -> u64 {
-  if 0 <= place < 8 { word ^ (u64('0' ^ separator) <<% (56 - place * 8)) } else { word }
-}
-
-proof fn marks_are_placed(separator: u8, first: Int, second: Int) {
-  require 0 <= first <= second <= 8, first < second or first == 8
-  claim every place in 0..8 {
-    byte_at(marked(marked(digits.zeros, separator, first), separator, second), place)
-      == if place == first or place == second { separator } else { '0' }
-  }
-}
-
-proof fn separators_are_placed(groups: Groups, word: Int) {
-  require 0 <= word < 2
-  claim if groups.size >= 3 {
-    every place in 0..8 {
-      ((word * 8 + place) % (groups.size + 1) == groups.size)
-        == (place == first_separator(groups, word) or place == second_separator(groups, word))
-    }
-  }
-}
-
-spec fn is_separator(groups: Groups?, after: Int) -> Bool {
-  groups is some(g) and after % (g.size + 1) == g.size
-}
-
-// Which digit has `after` bytes to its right, if that isn't a separator.
-spec fn digit_place(groups: Groups?, after: Int) -> Int {
-  if groups is some(g) { after - after / (g.size + 1) } else { after }
-}
-
-// Whether a word of a number's text has each of its digits in place, and nothing else.
-spec fn has_spread_digits(values: u64, number: u64, groups: Groups?, word: Int) -> Bool {
-  every place in 0..8 {
-    byte_at(values, place)
-      == if is_separator(groups, word * 8 + place) {
-        0
-      } else {
-        digits.digit(number, digit_place(groups, word * 8 + place))
-      }
-  }
-}
-
-proof fn digit_places(groups: Groups?, word: Int) {
-  require group_size(groups) >= 3, 0 <= word < 2
-
-  spec first = first_separator(groups, word)
-  spec second = second_separator(groups, word)
-  claim first >= carried_by(groups)
-  claim every place in 0..8 {
-    is_separator(groups, word * 8 + place) == (place == first or place == second)
-  }
-
-  claim every place in 0..8 {
-    digit_place(groups, word * 8 + place)
-      == word * (8 - carried_by(groups)) + place - Int(place > first) - Int(place > second)
-  }
-
-  claim second >= if word == 0 { 7 } else { carried_by(groups) + 5 }
-}
-
-proof fn spread_moves_bytes(spread: Spread, values: u64, first: Int, second: Int) {
-  require first >= 0, covers(spread.staying, 0, first), covers(spread.moved, first + 1, second)
-  claim every place in 0..8 {
-    byte_at(spread.apply(values), place)
-      == if place < first {
-        byte_at(values, place)
-      } else if first < place < second {
-        byte_at(values, place - 1)
-      } else {
-        0
-      }
-  }
-
-  spec kept = values & spread.staying
-  spec moved = (values >> 8) & spread.moved
-  digits.or_goes_by_bytes(kept, moved)
-  mask_keeps(values, spread.staying, 0, first)
-  mask_keeps(values >> 8, spread.moved, first + 1, second)
-  prove every place in 1..8 { byte_at(values >> 8, place) == byte_at(values, place - 1) }
-}
-
-proof fn mask_keeps(word: u64, mask: u64, from: Int, to: Int) {
-  require covers(mask, from, to)
-  claim every place in 0..8 {
-    byte_at(word & mask, place) == if from <= place < to { byte_at(word, place) } else { 0 }
-  }
-
-  prove every place in 0..8 {
-    byte_at(word & mask, place) == byte_at(word, place) & byte_at(mask, place)
-  }
-}
-
-proof fn last_word_is_spread(spread: Spread, low: u64, number: u64, groups: Groups?) {
-  require group_size(groups) >= 3, is_spread(spread, groups, 0)
-  require digits.has_digits(low, number, 8, 0)
-  claim has_spread_digits(spread.apply(low), number, groups, 0)
-
-  digit_places(groups, 0)
-  spread_moves_bytes(spread, low, first_separator(groups, 0), second_separator(groups, 0))
-}
-
-proof fn carry_keeps_digits(low: u64, number: u64, carried: Carried) {
-  require digits.has_digits(low, number, 8, 0)
-  claim digits.has_digits(
-    low *% (0 -% last_bytes[carried]),
-    digits.drop_digits(number, 8 - carried),
-    carried,
-    0,
-  )
-
-  prove every place in 0..8 {
-    byte_at(low *% (0 -% last_bytes[carried]), place)
-      == if place < carried { byte_at(low, 8 - carried + place) } else { 0 }
-  } by {
-    cases carried
-  }
-
-  digits.digits_after_drop(number, 8 - carried)
-}
-
-proof fn first_word_is_spread(spread: Spread, values: u64, number: u64, groups: Groups?) {
-  spec carried = carried_by(groups)
-
-  require group_size(groups) >= 3, is_spread(spread, groups, 1), number < digits.short_limit
-  require digits.has_digits(values, digits.drop_digits(number, 8 - carried), carried + 4, 0)
-
-  claim has_spread_digits(spread.apply(values), number, groups, 1)
-
-  digit_places(groups, 1)
-  digits.digits_after_drop(number, 8 - carried)
-  digits.none_past_count(number)
-  prove digits.count(number) <= 12
-  spread_moves_bytes(spread, values, first_separator(groups, 1), second_separator(groups, 1))
-  prove every place in 0..8 {
-    byte_at(values, place) == digits.digit(number, 8 - carried + place)
-  }
-}
-
-proof fn carried_need_no_spread(values: u64, number: u64, groups: Groups?) {
-  spec carried = carried_by(groups)
-
-  require group_size(groups) >= 3, number < 100_000_000
-  require digits.has_digits(values, digits.drop_digits(number, 8 - carried), carried, 0)
-
-  claim has_spread_digits(values, number, groups, 1)
-
-  digit_places(groups, 1)
-  digits.digits_after_drop(number, 8 - carried)
-  digits.none_past_count(number)
-  prove digits.count(number) <= 8
-}
-
-proof fn digits_fill_blank(
-  values: u64,
-  blank: u64,
-  number: u64,
-  groups: Groups?,
-  fill: u8,
-  width: Int,
-  word: Int,
-) {
-  require 0 <= word < 2, width >= text_width(digits.count(number), groups)
-  require has_spread_digits(values, number, groups, word),
-    is_blank(blank, groups, fill, width, word)
-  claim every place in 0..8 {
-    byte_at(values | blank, place) == padded_byte(number, groups, fill, width, word * 8 + place)
-  }
-
-  digits.or_goes_by_bytes(values, blank)
-  digits.none_past_count(number)
-  prove every after in width..16 {
-    is_separator(groups, after) or digit_place(groups, after) >= digits.count(number)
-  }
-}
-
-proof fn rotation_goes_by_bytes(word: u64, count: Int) {
-  require 0 <= count <= 24
-  claim every k in 0..8 {
-    byte_of(word.rotate_left((count * 8) & 63), k) == byte_at(word, (count + 7 - k) % 8)
   }
 }
