@@ -269,3 +269,47 @@ pub proof fn no_digit_is_lost(format: Format, number: u64, place: Int) {
   spec count = digits.count(number)
   if place >= count { digits.drops_add_up(number, count, place - count) }
 }
+
+// Two holders must never be able to claim one prize. In one format and size of field, different
+// numbers always look different.
+pub proof fn no_two_tickets_match(format: Format, a: u64, b: u64, size: Size) {
+  require a != b, format.width(a) <= size, format.width(b) <= size
+  claim any i in 0..size {
+    format.field_byte(a, size, i) != format.field_byte(b, size, i)
+  }
+
+  spec place = differing_place(a, b)
+  spec after = if format.groups is some(g) { place + place / g.size } else { place }
+  no_digit_is_lost(format, max(a, b), place)
+  prove text_byte(min(a, b), format.groups, after) == '0' + digits.digit(min(a, b), place)
+
+  // At the left of a field, texts of different widths differ where the wider one ends.
+  spec wider = max(format.width(a), format.width(b))
+  spec at = if format.align == :right {
+    size - 1 - after
+  } else if format.width(a) == format.width(b) {
+    wider - 1 - after
+  } else {
+    wider - 1
+  }
+
+  text_ends_in_digits(format, a)
+  text_ends_in_digits(format, b)
+  prove 0 <= at < size, format.field_byte(a, size, at) != format.field_byte(b, size, at)
+}
+
+// The lowest place where two numbers have different digits.
+spec fn differing_place(a: Int, b: Int) -> Int {
+  require a >= 0, b >= 0, a != b
+  claim result >= 0, digits.digit(a, result) != digits.digit(b, result)
+  claim digits.drop_digits(max(a, b), result) > 0
+  decreases a + b
+
+  if a % 10 != b % 10 { 0 } else { 1 + differing_place(a / 10, b / 10) }
+}
+
+// A stray separator at either end would look like a ticket that had been cut off.
+pub proof fn text_ends_in_digits(format: Format, number: u64) {
+  claim '0' <= text_byte(number, format.groups, 0) <= '9'
+  claim '0' <= text_byte(number, format.groups, format.width(number) - 1) <= '9'
+}
