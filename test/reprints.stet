@@ -1,5 +1,5 @@
 // Writes a million numbers of any length, in formats and fields that keep changing, and compares
-// each with what repeated division gives. Unlike the tests, this runs the real vector instructions.
+// each with what repeated division gives. optimized.sh runs it on the real vector instructions.
 import numbering { Align, Format, Groups }
 import random
 
