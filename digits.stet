@@ -76,7 +76,7 @@ pub inline fn write(edit run: [u8], number: u64) -> u64 {
     prove run[end - 1] == '0' + rest % 10
     prove run[end - 2] == '0' + rest / 10 % 10
     prove run[end - 3] == '0' + rest / 100 % 10
-    prove run[end - 4] == '0' + rest / 1000 % 10
+    prove run[end - 4] == '0' + rest / 1000 % 10  // This isn't needed, but completes the four.
     rest = above
     end -= 4
   }
@@ -165,7 +165,6 @@ pub inline fn all_twenty(number: u64) -> (u64, u64, u64) {
   high = last_four(over_100_million(above), 0).word()
   proof drop_eight(number)
   proof drop_eight(above)
-  proof drops_add_up(number, 8, 8)
   (low, middle, high)
 }
 

@@ -295,6 +295,8 @@ pub proof fn no_two_tickets_match(format: Format, a: u64, b: u64, size: Size) {
 
   text_ends_in_digits(format, a)
   text_ends_in_digits(format, b)
+
+  // A digit can't be the fill, so the two fields differ there.
   prove 0 <= at < size, format.field_byte(a, size, at) != format.field_byte(b, size, at)
 }
 

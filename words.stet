@@ -79,22 +79,13 @@ pub fn Layout.new(
   prove every place in 0..8 { byte_at(fills, place) == fill }
   var blanks = [[fills; digits.max_count]; 2], spreads = [Spread { staying: 0, moved: 0 }; 2]
   for word in 0..2 {
-    invariant every done in 0..word { is_spread(spreads[done], groups, done) }
-    invariant if group_size(groups) >= 3 {
-      every done in 0..word {
-        every i in 0..digits.max_count { is_blank(blanks[done][i], groups, fill, widths[i], done) }
-      }
-    }
-
     invariant every later in word..2 {
       every i in 0..digits.max_count { blanks[later][i] == fills }
     }
 
     (zeros, spread) = zeros_and_spread(groups, word)
     spreads[word] = spread
-    spec before = blanks
     for i, width in widths {
-      invariant blanks[1 - word] == before[1 - word]
       invariant every later in i..digits.max_count { blanks[word][later] == fills }
       invariant if group_size(groups) >= 3 {
         every done in 0..i {
@@ -105,7 +96,6 @@ pub fn Layout.new(
       shown = (width - word * 8).clamp(0, 8)
       blanks[word][i] ^= (zeros ^ fills) & last_bytes[shown]
       proof mask_chooses(fills, zeros, shown)
-      prove blanks[word][i] == fills ^ ((zeros ^ fills) & last_bytes[shown])
       prove if group_size(groups) >= 3 { is_blank(blanks[word][i], groups, fill, width, word) }
     }
   }
@@ -161,7 +151,6 @@ fn zeros_and_spread(groups: Groups?, word: Int) -> (u64, Spread) {
   nearest = g.size - word * 8 % (g.size + 1)
   first = min(nearest, 8)
   second = min(nearest + g.size + 1, 8)
-  proof separators_are_placed(g, word)
   proof marks_are_placed(g.separator, first, second)
   proof masks_are_placed(first, second)
   for place in [first, second] {
@@ -311,7 +300,6 @@ inline fn store_cut(edit field: [u8], end: Size, word: u64) {
   claim every i in 0..end - 8 { field[i] == byte_at(word, end - 9 - i) }
   claim every i in 8..field.size { field[i] == (old field)[i] }
 
-  proof rotation_goes_by_bytes(word, end)
   field.store_le64(0, word.rotate_left((end * 8) & 63))
 }
 

@@ -28,8 +28,6 @@ pub proof fn digits_after_drop(number: Int, dropped: Int) {
   require dropped >= 0
   claim every place in 0..8 {
     digit(drop_digits(number, dropped), place) == digit(number, dropped + place)
-  } by {
-    drops_add_up(number, dropped, place)
   }
 }
 

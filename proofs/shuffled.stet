@@ -29,8 +29,6 @@ proof fn source_is_right(
   claim is_source(source, number, groups, fill)
 
   digits.or_goes_by_bytes(high, marks)
-  digits.or_goes_by_bytes(middle, digits.zeros)
-  digits.or_goes_by_bytes(low, digits.zeros)
   digits.digits_after_drop(number, 8)
   digits.digits_after_drop(number, 16)
   prove every place in 0..8 {

@@ -31,17 +31,6 @@ proof fn marks_are_placed(separator: u8, first: Int, second: Int) {
   }
 }
 
-// With groups of three or more, a word has at most two separators.
-proof fn separators_are_placed(groups: Groups, word: Int) {
-  require 0 <= word < 2
-  claim if groups.size >= 3 {
-    every place in 0..8 {
-      ((word * 8 + place) % (groups.size + 1) == groups.size)
-        == (place == first_separator(groups, word) or place == second_separator(groups, word))
-    }
-  }
-}
-
 spec fn is_separator(groups: Groups?, after: Int) -> Bool {
   groups is some(g) and after % (g.size + 1) == g.size
 }
@@ -120,7 +109,6 @@ proof fn last_word_is_spread(spread: Spread, low: u64, number: u64, groups: Grou
   require digits.has_digits(low, number, 8, 0)
   claim has_spread_digits(spread.apply(low), number, groups, 0)
 
-  digit_places(groups, 0)
   spread_moves_bytes(spread, low, first_separator(groups, 0), second_separator(groups, 0))
 }
 
@@ -133,13 +121,6 @@ proof fn carry_keeps_digits(low: u64, number: u64, carried: Carried) {
     carried,
     0,
   )
-
-  prove every place in 0..8 {
-    byte_at(low *% (0 -% last_bytes[carried]), place)
-      == if place < carried { byte_at(low, 8 - carried + place) } else { 0 }
-  } by {
-    cases carried
-  }
 
   digits.digits_after_drop(number, 8 - carried)
 }
@@ -161,9 +142,6 @@ proof fn first_word_is_spread(spread: Spread, kept: u64, next: u64, number: u64,
   digits.none_past_count(number)
   prove digits.count(number) <= 12
   spread_moves_bytes(spread, values, first_separator(groups, 1), second_separator(groups, 1))
-  prove every place in 0..8 {
-    byte_at(values, place) == digits.digit(number, 8 - carried + place)
-  }
 }
 
 // If a number has at most eight digits, those in word 1 are all to the right of its separators.
@@ -175,8 +153,6 @@ proof fn carried_need_no_spread(values: u64, number: u64, groups: Groups?) {
 
   claim has_spread_digits(values, number, groups, 1)
 
-  digit_places(groups, 1)
-  digits.digits_after_drop(number, 8 - carried)
   digits.none_past_count(number)
   prove digits.count(number) <= 8
 }
@@ -197,7 +173,6 @@ proof fn digits_fill_blank(layout: Layout, values: u64, number: u64, word: Int) 
       == padded_byte(number, groups, layout.given.fill, width, word * 8 + place)
   }
 
-  prove is_blank(blank, groups, layout.given.fill, width, word)
   digits.or_goes_by_bytes(values, blank)
   prove every place in 0..8 {
     byte_at(values, place) | byte_at(blank, place)
@@ -236,10 +211,6 @@ proof fn digit_fills_byte(
   claim value | blank == padded_byte(number, groups, fill, width, after)
 
   digits.none_past_count(number)
-  prove after < width
-    or is_separator(groups, after)
-    or digit_place(groups, after) >= digits.count(number)
-  prove value < 10, value | '0' == value + '0'
 }
 
 proof fn rotation_goes_by_bytes(word: u64, count: Int) {
