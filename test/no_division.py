@@ -77,7 +77,7 @@ def main():
     for build, flags in [("optimized", []), ("development", ["--dev"])]:
         with tempfile.TemporaryDirectory() as folder:
             program = os.path.join(folder, "probe")
-            subprocess.check_call(["stet", "build", *flags, "test/probe/main.stet", "-o", program])
+            subprocess.check_call(["stet", "build", *flags, "probe/main.stet", "-o", program])
             functions = read_functions(program)
 
         if not all(find_divisions(functions, "known_to_divide")):

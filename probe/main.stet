@@ -1,5 +1,5 @@
-// no_division.py reads this program's machine code, and doesn't run it. All that a write is given
-// is chosen at run time, so that the compiler can't drop any of its paths.
+// test/no_division.py reads this program's machine code, and doesn't run it. All that a write is
+// given is chosen at run time, so that the compiler can't drop any of its paths.
 import hint
 import numbering { Align, Format, Groups, Mark }
 
