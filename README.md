@@ -61,19 +61,27 @@ A write takes the first of these ways that applies. They all give the same bytes
 Each call of `write` is inlined, so if a program writes serials in many places, have them share a function. A `Format` is about 800 bytes and takes about 50 ns to make.
 
 ## What's proved
-For every number, format and field:
-- A number is refused exactly when its digits, zeros and separators need more bytes than the field has, and then no byte changes. `width` gives that size, and its count of digits is what repeated division by ten gives.
+For every number, format and field, and whichever of the three ways a write takes:
+- Every byte of the field is the right one: the digit that repeated division by ten gives, a leading zero, a separator or the fill. Nothing of the last ticket shows through.
+- A number is refused exactly when its digits, zeros and separators need more bytes than the field has, and then no byte changes. `width` gives that size, and the `TooNarrow` holds it and the field's.
+- No digit is cut off, and a number's text begins and ends with a digit.
+- In one format and size of field, two different numbers never look the same.
 - A write always ends, and can't panic.
 
-When a write goes by the loop over the groups, every byte of the field is proved to be the right one: the digit that repeated division by ten gives, a leading zero, a separator or the fill. No digit is cut off. Most writes go one of the other two ways, whose bytes are only tested.
+The quick way of making digits (`last_pair`, `last_four` and `last_eight` in digits.stet) is proved right for numbers of up to twelve digits. Other modules can't read its answer without proving that their number is that short.
 
 The compiler checks that a write never allocates in this package's native build. It can't touch anything outside the field, since that slice is all that it's given.
 
+The proofs are about the source, so they trust the compiler to build it faithfully. "The right byte" means `field_byte`, near the end of numbering.stet. The lemmas are in proofs/, and you needn't read those to judge the claims.
+
 ## What's only tested
-- **The bytes that words.stet and shuffled.stet write.** `write` claims the same of them as is proved of the loop, but as a `tested claim`.
-- The two sizes in a `TooNarrow`, its message, and the demo.
-- That the claims describe the right layout.
+- **That `field_byte` describes the layout that you'd expect.** The tests compare whole buffers with a plain version (plain.tests) for zero, the largest value, both sides of every power of ten and of two, every length of number in fields of up to 35 bytes, and generated cases.
+- **The machine code.** test/long_roll.stet compares 30 million serials with an odometer. test/reprints.stet compares a million random writes with repeated division, with any fill, separator and size of group, and checks the buffer around each field. test/optimized.sh runs both in an optimized build, which is the only kind that has vector instructions. A build has a copy of its code for older processors too, and only the copy for the testing machine is run.
+- **That `write` and `width` never divide.** test/no_division.py follows their calls in the machine code of probe/main.stet, in each processor's copy, and fails if an instruction or the source line behind it divides. It's skipped on a machine that isn't x86-64 or has no objdump. `Format(…)` does divide, to count separators in advance.
+- A `TooNarrow`'s message, and the demo.
 
-The tests compare whole buffers with a plain version (plain.tests) for zero, the largest value, both sides of every power of ten and of two, every length of number in fields of up to 35 bytes, and generated cases. In the built program, test/long_roll.stet compares 30 million serials with an odometer, and test/reprints.stet compares a million random writes with repeated division.
+Speed is only measured, by hand. No check would notice a write that took a slower way to the same bytes.
 
-Speed is only measured. That a write has no division was checked by reading its machine code. `Format(…)` does divide, to count separators in advance.
+To run all the checks:
+
+    stet prove --thorough && stet test --thorough --scripts
