@@ -80,8 +80,8 @@ def main():
             subprocess.check_call(["stet", "build", *flags, "probe/main.stet", "-o", program])
             functions = read_functions(program)
 
-        if not all(find_divisions(functions, "known_to_divide")):
-            sys.exit(f"the division in known_to_divide wasn't found in the {build} build")
+        if not all(find_divisions(functions, "make_format")):
+            sys.exit(f"the division in make_format wasn't found in the {build} build")
         for start in ["write_serial", "measure_serial"]:
             in_machine_code, in_source = find_divisions(functions, start)
             if found := in_source + in_machine_code:
