@@ -80,7 +80,7 @@ The proofs are about the source, so they trust the compiler to build it faithful
 - **That `write` and `width` never divide.** test/no_division.py follows their calls in the machine code of probe/main.stet, in each processor's copy, and fails if an instruction or the source line behind it divides. It's skipped on a machine that isn't x86-64 or has no objdump. `Format(…)` does divide, to count separators in advance.
 - A `TooNarrow`'s message, and the demo.
 
-Speed is only measured, by hand. No check would notice a write that took a slower way to the same bytes.
+Speed is only measured, by hand. words.stet is proved to accept the writes in the first row of the table above, but no check would notice if `write` stopped offering them to it.
 
 To run all the checks:
 

@@ -28,17 +28,12 @@ pub type Layout {
   // The narrowest field that `write_short` takes, or `no_field`.
   short_needs: [Need; digits.max_count],
 
-  // It's one field, since three would make `Format.new` too large to be inlined, and slower by
-  // half.
+  // Keep these settings in one field. Three would make `Format.new` too large to be inlined, and
+  // slower by half.
   pub readonly given: ProofOnly<Settings>,
 }
   claim every i, need in @short_needs {
-    need == no_field
-      or (i < digits.max_short_count
-        and need == max(@given.widths[i], 8)
-        and @can_spread
-        and @given.widths[i] <= 16
-        and (@given.widths[i] >= 8 or @align == :right))
+    need == if @is_short(i + 1) { max(@given.widths[i], 8) } else { no_field }
   }
   claim @can_spread == (group_size(@given.groups) >= 3)
   claim every place in 0..8 { byte_at(@fills, place) == @given.fill }
@@ -166,7 +161,8 @@ fn zeros_and_spread(groups: Groups?, word: Int) -> (u64, Spread) {
 pub inline fn Layout.write_short(self, edit field: [u8], number: u64, count: digits.Count) -> Bool {
   proved require count == digits.count(number)
   proved require @given.widths[count - 1] >= text_width(count, @given.groups)
-  claim if result { @given.widths[count - 1] <= field.size } else { field == old field }
+  claim result == (@is_short(count) and max(@given.widths[count - 1], 8) <= field.size <= 24)
+  claim if not result { field == old field }
   claim if result {
     shows(field, number, @given.groups, @given.fill, @align, @given.widths[count - 1])
   }
@@ -242,6 +238,10 @@ pub inline fn Layout.write_narrow(
   require width <= field.size
   proved require count == digits.count(number), width == @given.widths[count - 1]
   proved require width >= text_width(count, @given.groups)
+  claim result
+    == (group_size(@given.groups) >= 3
+      and width < 8
+      and (field.size < 8 or @align == :left and field.size <= 24))
   claim if result {
     shows(field, number, @given.groups, @given.fill, @align, width)
   } else {
@@ -307,6 +307,17 @@ inline fn store_cut(edit field: [u8], end: Size, word: u64) {
 
 // No groups look like one that's too large to show.
 spec fn group_size(groups: Groups?) -> Int { groups?.size else digits.max_count }
+
+// Whether `write_short` takes a number of this many digits, given a field of the right size.
+spec fn Layout.is_short(self, count: Int) -> Bool {
+  require 1 <= count <= digits.max_count
+
+  width = @given.widths[count - 1]
+  count <= digits.max_short_count
+    and group_size(@given.groups) >= 3
+    and width <= 16
+    and (width >= 8 or @align == :right)
+}
 
 spec fn carried_by(groups: Groups?) -> Int {
   if group_size(groups) < 4 { 2 } else if group_size(groups) < 8 { 1 } else { 0 }
