@@ -293,6 +293,7 @@ pub proof fn no_two_tickets_match(format: Format, a: u64, b: u64, size: Size) {
     wider - 1
   }
 
+  // Where the wider text ends, it has a digit.
   text_ends_in_digits(format, a)
   text_ends_in_digits(format, b)
 
