@@ -67,6 +67,7 @@ For every number, format and field, and whichever of the three ways a write take
 - No digit is cut off, and a number's text begins and ends with a digit.
 - In one format and size of field, two different numbers never look the same.
 - A write always ends, and can't panic.
+- A write never takes a later way than the table above gives it.
 
 The quick way of making digits (`last_pair`, `last_four` and `last_eight` in digits.stet) is proved right for numbers of up to twelve digits. Other modules can't read its answer without proving that their number is that short.
 
@@ -80,7 +81,7 @@ The proofs are about the source, so they trust the compiler to build it faithful
 - **That `write` and `width` never divide.** test/no_division.py follows their calls in the machine code of probe/main.stet, in each processor's copy, and fails if an instruction or the source line behind it divides. It's skipped on a machine that isn't x86-64 or has no objdump. `Format(…)` does divide, to count separators in advance.
 - A `TooNarrow`'s message, and the demo.
 
-Speed is only measured, by hand. words.stet is proved to accept the writes in the first row of the table above, but no check would notice if `write` stopped offering them to it.
+How long each way takes is only measured, by hand, so no check would notice if one became slower.
 
 To run all the checks:
 

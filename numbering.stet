@@ -96,6 +96,13 @@ pub inline fn Format.write(self, edit field: [u8], number: u64) fails TooNarrow 
     every i, byte in field { byte == @field_byte(number, field.size, i) }
   }
 
+  // Every way gives the same bytes, so only these claims would notice a write that took a slow one.
+  claim if @is_usual(number, field.size) {
+    shuffled.Pattern.write never called and Format.write_by_groups never called
+  }
+
+  claim if 16 <= field.size <= 32 { Format.write_by_groups never called }
+
   claim never allocates
   claim terminates
 
@@ -190,6 +197,14 @@ inline fn write_grouped(edit text: [u8], number: u64, size: GroupSize, separator
 // The bytes that so many digits take, with a separator between each group and the next.
 internal spec fn text_width(count: Int, groups: Groups?) -> Int {
   if groups is some(g) { count + count.ceil_div(g.size) - 1 } else { count }
+}
+
+// Whether a write is of the usual kind, which has to go a word at a time.
+spec fn Format.is_usual(self, number: u64, field_size: Int) -> Bool {
+  digits.count(number) <= 12
+    and @width(number) <= 16
+    and field_size <= 24
+    and (@groups is none or @groups is some(g) and g.size >= 3)
 }
 
 // The byte that belongs at an index of a field.
