@@ -77,7 +77,7 @@ The proofs are about the source, so they trust the compiler to build it faithful
 
 ## What's only tested
 - **That `field_byte` describes the layout that you'd expect.** The tests compare whole buffers with a plain version (plain.tests) for zero, the largest value, both sides of every power of ten and of two, every length of number in fields of up to 35 bytes, and generated cases.
-- **The machine code.** test/long_roll.stet compares 30 million serials with an odometer. test/reprints.stet compares a million random writes with repeated division, with any fill, separator and size of group, and checks the buffer around each field. test/optimized.sh runs both in an optimized build, which is the only kind that has vector instructions. A build has a copy of its code for older processors too, and only the copy for the testing machine is run.
+- **The machine code.** test/long_roll.stet compares 30 million serials with an odometer. test/reprints.stet compares a million random writes with repeated division, with any fill, separator and size of group, and checks the buffer around each field. test/optimized.sh runs both in an optimized build, which is the only kind that has vector instructions. On x86-64 a build has a second copy of its code for processors without AVX2, and test/older_processor.py runs both on that copy, given Linux and objdump. No check runs a build for another kind of machine.
 - **That `write` and `width` never divide.** test/no_division.py follows their calls in the machine code of probe/main.stet, in each processor's copy, and fails if an instruction or the source line behind it divides. It's skipped on a machine that isn't x86-64 or has no objdump. `Format(…)` does divide, to count separators in advance.
 - A `TooNarrow`'s message, and the demo.
 
