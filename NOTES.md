@@ -1,7 +1,7 @@
 # Notes
 
 ## Open questions
-None.
+- Will a press ever be built as JavaScript? The spec names no target, and rule 5 is only kept in a native build. Under node, a write allocates, and takes from 0.3 µs to over 1 µs. If that matters, try Wasm first.
 
 ## Rules that must always hold
 1. A ticket shows the number that it was given. The text is what repeated division by ten would give, for zero, for the largest value and on either side of every power of ten.

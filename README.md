@@ -1,5 +1,5 @@
 # numbering
-Writes padded, grouped serial numbers straight into a ticket press's print buffers. It takes any u64, produces its digits in pairs without dividing, and never allocates.
+Writes padded, grouped serial numbers straight into a ticket press's print buffers. It takes any u64, produces its digits in pairs without dividing, and in a native build never allocates.
 
 Add it to your program with `stet add PATH/TO/THIS/FOLDER press/numbering`.
 
@@ -71,7 +71,9 @@ For every number, format and field, and whichever of the three ways a write take
 
 The quick way of making digits (`last_pair`, `last_four` and `last_eight` in digits.stet) is proved right for numbers of up to twelve digits. Other modules can't read its answer without proving that their number is that short.
 
-The compiler checks that a write never allocates in this package's native build. It can't touch anything outside the field, since that slice is all that it's given.
+The compiler checks that a write never allocates in this package's native build. To check your own build too, put `claim never allocates` on the function that calls it. In JavaScript the bytes are the same, but a write makes garbage and is about 50 to 100 times slower.
+
+A write can't touch anything outside the field, since that slice is all that it's given.
 
 The proofs are about the source, so they trust the compiler to build it faithfully. "The right byte" means `field_byte`, near the end of numbering.stet. The lemmas are in proofs/, and you needn't read those to judge the claims.
 
