@@ -51,3 +51,26 @@ pub fn field(style: Style, number: u64, size: Size) -> List<u8>? {
 
   bytes
 }
+
+// Each sheet's serials, with none for a blank. They're dealt out one at a time, as a clerk would,
+// and not worked out. A `book_size` of 0 means across.
+pub fn sheets(first: u64, count: Size, positions: Size, book_size: Size) -> List<List<u64?>> {
+  var depth = 0
+  while depth * positions < count { depth += max(book_size, 1) }
+
+  blank: u64? = none
+  var dealt = List.filled(min(depth, count), List.filled(positions, blank))
+  var sheet = 0, position = 0
+  for done in 0..count {
+    dealt[sheet][position] = first + u64(done)
+    if book_size == 0 {
+      position += 1
+      if position == positions { (sheet, position) = (sheet + 1, 0) }
+    } else {
+      sheet += 1
+      if sheet == depth { (sheet, position) = (0, position + 1) }
+    }
+  }
+
+  dealt
+}
