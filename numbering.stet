@@ -6,8 +6,20 @@ pub module
 must not panic
 
 import ./digits
+import ./jobs
+import ./orders
 import ./shuffled
 import ./words
+
+// A job numbers whole sheets. The rest of this file writes one serial.
+pub type Job = jobs.Job
+pub type Field = jobs.Field
+pub type FieldId = jobs.FieldId
+pub type BadJob = jobs.BadJob
+pub type Order = orders.Order
+pub type Books = orders.Books
+pub type BookSize = orders.BookSize
+pub type Place = orders.Place
 
 // A byte that's printed beside the digits. It can't be a digit, or the ticket would show another
 // number. For leading zeros, use `min_digits`.
