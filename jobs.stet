@@ -36,6 +36,18 @@ pub BadJob is Shown {
   }
 }
 
+// Why a sheet wasn't stamped. If both reasons apply, it's the first.
+pub type BadStamp = no_such_sheet | wrong_size
+
+pub BadStamp is Shown {
+  fn text(self) -> LogLine {
+    match self {
+      :no_such_sheet => "the job has no such sheet"
+      :wrong_size => "the buffer isn't the sheet's size"
+    }
+  }
+}
+
 // A run of serials, and where each goes on its sheets.
 pub type Job { plan: Plan, sheet_size: Size, positions: List<List<Field>> }
 
@@ -63,6 +75,28 @@ pub fn Job.sheet_count(self) -> u64 { @plan.sheet_count }
 
 // Returns where a serial is printed, or none if it isn't in the job.
 pub fn Job.find(self, serial: u64) -> Place? { @plan.find(serial) }
+
+// Sets every field of a sheet, and leaves the rest of `buffer` alone. Sheets can be stamped in any
+// order, and again. If it fails, it changes nothing.
+pub fn Job.stamp(self, sheet: u64, edit buffer: [u8]) fails BadStamp {
+  claim never allocates
+
+  if sheet >= @plan.sheet_count { fail :no_such_sheet }
+  if buffer.size != @sheet_size { fail :wrong_size }
+  for p, fields in @positions {
+    serial = @plan.serial_at(sheet, p)
+    for field in fields { field.stamp(edit buffer, serial) }
+  }
+}
+
+inline fn Field.stamp(self, edit buffer: [u8], serial: u64?) {
+  edit bytes = buffer[@offset..@offset + @size]
+  if serial is some(number) {
+    @format.write(edit bytes, number) catch _ { panic("a job's fields fit their serials") }
+  } else {
+    @format.write_blank(edit bytes)
+  }
+}
 
 // Returns the first field that reaches outside the sheet.
 fn find_outside(positions: [List<Field>], sheet_size: Size) -> FieldId? {

@@ -1,4 +1,7 @@
+import random { Rng }
+import ./numbering { Groups }
 import ./orders { BookSize, Books }
+import ./plain
 
 const largest = u64.max_value()
 
@@ -87,4 +90,156 @@ fn have_common_byte(fields: [Field]) -> Bool {
   }
 
   used.size < fields.sum(field => field.size)
+}
+
+fn Job.stamped(self, sheet: u64) -> Text {
+  var buffer = List.filled(@sheet_size, u8('#'))
+  @stamp(sheet, edit buffer)
+  buffer.utf8_lossy()
+}
+
+fn stubs_and_tickets() -> Job {
+  stub = Format(min_digits: 4, fill: '.', align: :left)
+  ticket = Format(groups: Groups {}, fill: '*')
+  Job(999, 3, 26, books_of(1), [
+    [Field { offset: 0, size: 5, format: stub }, Field { offset: 6, size: 6, format: ticket }],
+    [Field { offset: 13, size: 5, format: stub }, Field { offset: 19, size: 6, format: ticket }],
+  ])
+}
+
+test "sheets are stamped over one another, and again" {
+  job = stubs_and_tickets()
+  var buffer = List.filled(26, u8('#'))
+  job.stamp(0, edit buffer)
+  expect buffer.utf8_lossy() == "0999.#***999#1001.#*1,001#"
+  job.stamp(1, edit buffer)
+  expect buffer.utf8_lossy() == "1000.#*1,000#.....#******#"
+  expect job.stamp(2, edit buffer) fails :no_such_sheet
+  expect buffer.utf8_lossy() == "1000.#*1,000#.....#******#"
+  job.stamp(0, edit buffer)
+  expect buffer.utf8_lossy() == "0999.#***999#1001.#*1,001#"
+}
+
+test "a buffer of the wrong size is refused unchanged, but a missing sheet comes first" {
+  var buffer = List.filled(each(0, 25, 27), u8('#'))
+  expect stubs_and_tickets().stamp(0, edit buffer) fails :wrong_size
+  expect stubs_and_tickets().stamp(each(2, largest), edit buffer) fails :no_such_sheet
+  expect buffer.all(byte => byte == '#')
+  expect "{BadStamp.wrong_size}" == "the buffer isn't the sheet's size"
+  expect "{BadStamp.no_such_sheet}" == "the job has no such sheet"
+}
+
+test "a job of no serials has no sheets" {
+  job = Job(1, 0, 10, each(:across, books_of(5)), [[at(0, 5)], [at(5, 5)]])
+  expect job.sheet_count() == 0
+  expect job.stamped(0) fails :no_such_sheet
+  expect job.find(each(0, 1)) is none
+}
+
+test "the last sheet may fill its fields exactly" {
+  expect Job(1, 18, 3, books_of(1), [[at(0, 1)], [at(1, 2)]]).stamped(8) == "918"
+}
+
+test "a position is blank after the largest serial" {
+  job = Job(1, largest, 40, books_of(10), [[at(0, 20)], [at(20, 20)]])
+  expect job.stamped(9_223_372_036_854_775_804) == " 922337203685477580518446744073709551615"
+  expect job.stamped(9_223_372_036_854_775_805) == " 9223372036854775806                    "
+}
+
+data PlainField { id: FieldId, offset: Size, size: Size, style: plain.Style }
+
+const slots = 12
+const slot_size = 36
+
+// Makes one to three fields for each position, scattered over a sheet's slots. Most are about as
+// wide as `serial` needs, so that a job near it may or may not fit.
+fn scattered_fields(edit rng: Rng, positions: Size, serial: u64) -> List<PlainField> {
+  var offsets = List.filled_by(slots, slot => slot * slot_size), fields = List<PlainField>()
+  rng.shuffle(edit offsets)
+  for position in 0..positions {
+    for field in 0..1 + rng.below(3) {
+      style = plain.Style {
+        min_digits: u8(rng.below(6)),
+        group_size: u8([0, 2, 3, 4][rng.below(4)]),
+        separator: '-',
+        fill: 'a' + u8(fields.size),
+        is_left_aligned: rng.chance(0.5),
+      }
+
+      size = plain.text(style, serial).size + rng.below(7)
+      id = FieldId { position, field }
+      fields.push(PlainField { id, offset: offsets[fields.size], size, style })
+    }
+  }
+
+  fields
+}
+
+fn PlainField.real(self) -> Field {
+  format = Format(
+    min_digits: @style.min_digits,
+    groups: if @style.group_size == 0 {
+      none
+    } else {
+      Groups { size: @style.group_size, separator: @style.separator }
+    },
+    fill: @style.fill,
+    align: if @style.is_left_aligned { :left } else { :right },
+  )
+
+  Field { offset: @offset, size: @size, format }
+}
+
+// Tries each field with every serial that it gets.
+fn plain_refusal(fields: [PlainField], sheets: [List<u64?>]) -> BadJob? {
+  for field in fields {
+    serials = sheets.filter_map(sheet => sheet[field.id.position])
+    needed = serials.map(serial => plain.text(field.style, serial).size).max() else continue
+    if needed > field.size {
+      return :too_narrow(field.id, TooNarrow { needed, available: field.size })
+    }
+  }
+
+  none
+}
+
+fn plain_sheet(fields: [PlainField], serials: [u64?]) -> List<u8> {
+  var sheet = List.filled(slots * slot_size, u8('#'))
+  for field in fields {
+    bytes = if serials[field.id.position] is some(serial) {
+      plain.field(field.style, serial, field.size) else panic("{serial} doesn't fit")
+    } else {
+      List.filled(field.size, field.style.fill)
+    }
+
+    for i, byte in bytes { sheet[field.offset + i] = byte }
+  }
+
+  sheet
+}
+
+test "jobs near each power of ten match the plain version, stamped backwards" (seed: u64) {
+  var rng = random.new(seed)
+  for exponent in 1..20 {
+    first = u64(10).pow(exponent) - u64(rng.below(11))
+    (count, up, book_size) = (rng.below(20), 1 + rng.below(4), rng.below(5))
+    fields = scattered_fields(edit rng, up, first)
+    sheets = plain.sheets(first, count, up, book_size)
+
+    var positions = List.filled(up, List<Field>())
+    for field in fields { positions[field.id.position].push(field.real()) }
+    order: Order = if book_size == 0 { :across } else { books_of(u64(book_size)) }
+    job = Job(first, u64(count), slots * slot_size, order, positions) catch e {
+      expect plain_refusal(fields, sheets) == e
+      continue
+    }
+
+    expect plain_refusal(fields, sheets) is none
+    expect job.sheet_count() == u64(sheets.size)
+    var buffer = List.filled(slots * slot_size, u8('#'))
+    for sheet, serials in reverse sheets {
+      job.stamp(u64(sheet), edit buffer)
+      expect buffer == plain_sheet(fields, serials)
+    }
+  }
 }

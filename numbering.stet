@@ -16,6 +16,7 @@ pub type Job = jobs.Job
 pub type Field = jobs.Field
 pub type FieldId = jobs.FieldId
 pub type BadJob = jobs.BadJob
+pub type BadStamp = jobs.BadStamp
 pub type Order = orders.Order
 pub type Books = orders.Books
 pub type BookSize = orders.BookSize
@@ -130,6 +131,9 @@ pub inline fn Format.write(self, edit field: [u8], number: u64) fails TooNarrow 
     @write_by_groups(edit field, number, width)
   }
 }
+
+// Sets the whole of `field` to the fill, for a ticket that has no number.
+internal fn Format.write_blank(self, edit field: [u8]) { pad(edit field, @fill) }
 
 // Writes any number that fits, in any format and field.
 fn Format.write_by_groups(self, edit field: [u8], number: u64, width: Size) {
