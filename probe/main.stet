@@ -2,7 +2,7 @@
 // given is chosen at run time, so that the compiler can't drop any of its paths. The functions that
 // the script starts from are `simd` so that they aren't inlined, and have a copy for each
 // processor.
-import numbering { Align, Format, Groups, Mark }
+import numbering { Align, Books, Field, Format, Groups, Job, Mark, Order }
 
 simd fn write_serial(format: Format, edit field: [u8], number: u64) -> Bool {
   format.write(edit field, number) catch _ { return false }
@@ -10,6 +10,11 @@ simd fn write_serial(format: Format, edit field: [u8], number: u64) -> Bool {
 }
 
 simd fn measure_serial(format: Format, number: u64) -> Int { format.width(number) }
+
+simd fn stamp_sheet(job: Job, sheet: u64, edit buffer: [u8]) -> Bool {
+  job.stamp(sheet, edit buffer) catch _ { return false }
+  true
+}
 
 // This does divide, so the script has to find that, or it isn't looking properly.
 simd fn make_format(min_digits: Size, groups: Groups?, fill: Mark, align: Align) -> Format {
@@ -19,6 +24,13 @@ simd fn make_format(min_digits: Size, groups: Groups?, fill: Mark, align: Align)
 fn any_size() -> Size { Random.below(1 << 56) }
 fn any_mark() -> Mark { Mark.of(u8(Random.below(256))) else ' ' }
 fn any_number() -> u64 { (u64(any_size()) <<% 8) ^ u64(any_size()) }
+
+fn any_job(format: Format) -> Job {
+  books = Books { size: max(any_number(), 1) }
+  order: Order = if Random.below(2) == 0 { :across } else { :cut_and_stack(books) }
+  fields = List.filled(any_size(), Field { offset: any_size(), size: any_size(), format })
+  Job(any_number(), any_number(), any_size(), order, List.filled(any_size(), fields))
+}
 
 fn main() {
   groups = if Random.below(2) == 0 {
@@ -32,4 +44,6 @@ fn main() {
   var field = List.filled(any_size(), u8(0))
   did_fit = write_serial(format, edit field, any_number())
   Console.print("{did_fit} {field.utf8_lossy()} {measure_serial(format, any_number())}")
+  did_stamp = stamp_sheet(any_job(format), any_number(), edit field)
+  Console.print("{did_stamp} {field.utf8_lossy()}")
 }

@@ -1,5 +1,5 @@
 #!/usr/bin/env python3
-"""Checks that there's no division in `write` or `width`, or in anything that they call.
+"""Checks that there's no division in `write`, `width` or `stamp`, or in anything that they call.
 
 It follows the calls in the machine code of probe/main.stet, and looks at each instruction and at
 the source line that it came from. That's because this compiler turns `/ 10` into a multiplication,
@@ -82,7 +82,7 @@ def main():
 
         if not all(find_divisions(functions, "make_format")):
             sys.exit(f"the division in make_format wasn't found in the {build} build")
-        for start in ["write_serial", "measure_serial"]:
+        for start in ["write_serial", "measure_serial", "stamp_sheet"]:
             in_machine_code, in_source = find_divisions(functions, start)
             if found := in_source + in_machine_code:
                 sys.exit("\n  ".join([f"{start} divides in the {build} build:", *found]))
