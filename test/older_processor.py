@@ -39,7 +39,7 @@ def main():
             reason.write("this needs Linux on x86-64, and objdump\n")
         return
 
-    for name in ["long_roll", "reprints"]:
+    for name in ["long_roll", "reprints", "long_job"]:
         with tempfile.TemporaryDirectory() as folder:
             program = os.path.join(folder, name)
             subprocess.check_call(["stet", "build", f"test/{name}.stet", "-o", program])

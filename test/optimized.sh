@@ -6,7 +6,7 @@ set -eu
 built=$(mktemp -d)
 trap 'rm -rf "$built"' EXIT
 
-for name in long_roll reprints; do
+for name in long_roll reprints long_job; do
   stet build "test/$name.stet" -o "$built/$name"
   "$built/$name"
 done
