@@ -1,15 +1,22 @@
-// A small raffle press. It keeps one ticket in its print buffer, and rewrites only the two serials
-// for each one that it prints.
+// A small raffle press. It keeps one ticket or one sheet in its print buffer, and rewrites only the
+// serials for each one that it prints.
 import cli
-import numbering { Format, Groups }
+import numbering { BookSize, Books, Field, Format, Groups, Job, Order }
 
-// Prints a roll of raffle tickets.
-data Roll {
+// Prints raffle tickets, on a roll or on sheets.
+data Run {
   first: u64 = 999_999,  // the first ticket's serial
   count: u64 = 3,        // how many tickets to print
-} where count == 0 or count - 1 <= u64.max_value() - first, "the serials would run past 64 bits"
+  up: Up?,               // print sheets of this many tickets
+  book: BookSize?,       // number the sheets to be cut and stacked, in books of this many
+}
+  where up is not none or book is none, "--book needs --up",
+    up is not none or count == 0 or count - 1 <= u64.max_value() - first,
+    "the serials would run past 64 bits"
 
-Roll is cli.Cli
+type Up = Int where 1 <= it <= 64
+
+Run is cli.Cli
 
 // The stub's serial goes in place of the S's, and the ticket's in place of the T's.
 const blank_ticket = """
@@ -33,11 +40,10 @@ fn stamp(edit buffer: [u8], number: u64) {
   ticket_format.write(edit buffer[ticket_at..ticket_at + ticket_size], number)
 }
 
-fn main() -> u8 {
-  roll = cli.read<Roll>("demo") catch e { return cli.report(e) }
+fn print_roll(run: Run) -> u8 {
   var buffer = copy blank_ticket.bytes
-  for offset in 0..roll.count {
-    number = roll.first + offset
+  for offset in 0..run.count {
+    number = run.first + offset
     stamp(edit buffer, number) catch e {
       Log.line("the press stopped at ticket {number}: {e}")
       return 1
@@ -47,4 +53,35 @@ fn main() -> u8 {
   }
 
   0
+}
+
+// The tickets on a sheet are one under another, with a newline between each and the next.
+fn fields_at(position: Size) -> List<Field> {
+  top = position * (blank_ticket.size + 1)
+  [
+    Field { offset: top + stub_at, size: stub_size, format: stub_format },
+    Field { offset: top + ticket_at, size: ticket_size, format: ticket_format },
+  ]
+}
+
+fn print_sheets(run: Run, up: Up) -> u8 {
+  var buffer = List.filled(up, blank_ticket).join("\n").into_bytes()
+  order: Order = if run.book is some(size) { :cut_and_stack(Books { size }) } else { :across }
+  job = Job(run.first, run.count, buffer.size, order, List.filled_by(up, fields_at)) catch e {
+    Log.line("the job was refused: {e}")
+    return 1
+  }
+
+  for sheet in 0..job.sheet_count() {
+    job.stamp(sheet, edit buffer)
+    if sheet > 0 { Console.print("") }
+    Console.print(buffer.utf8() else panic("a sheet is all ASCII"))
+  }
+
+  0
+}
+
+fn main() -> u8 {
+  run = cli.read<Run>("demo") catch e { return cli.report(e) }
+  if run.up is some(up) { print_sheets(run, up) } else { print_roll(run) }
 }

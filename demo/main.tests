@@ -21,3 +21,71 @@ test "the press stops at a serial that won't fit"
     "the press stopped at ticket 1000000000000: the number needs 16 bytes, and its field has 14",
   ]
 }
+
+data Outcome { code: u8, printed: Text = "", logged: List<Text> = [] }
+
+fn run_demo(arguments: Str) -> Outcome {
+  var stdout = FakeStdout.new(), log = FakeLog.new()
+  env = FakeEnv { arguments: arguments.words().map(word => copy word) }
+  code = with Env = take env, Log = edit log, Console = edit stdout { main() }
+  Outcome { code, printed: stdout.out.utf8_lossy(), logged: log.lines }
+}
+
+test "sheets are cut and stacked, with an empty line between them" {
+  printed = """
+    .--------------------.----------------------------------.
+    | STUB               :   * *  HARVEST FAIR RAFFLE  * *  |
+    | Name _____________ :      Keep this half to claim     |
+    | No. 0000-0001      :       No. ***************1       |
+    '--------------------'----------------------------------'
+    .--------------------.----------------------------------.
+    | STUB               :   * *  HARVEST FAIR RAFFLE  * *  |
+    | Name _____________ :      Keep this half to claim     |
+    | No. 0000-0003      :       No. ***************3       |
+    '--------------------'----------------------------------'
+
+    .--------------------.----------------------------------.
+    | STUB               :   * *  HARVEST FAIR RAFFLE  * *  |
+    | Name _____________ :      Keep this half to claim     |
+    | No. 0000-0002      :       No. ***************2       |
+    '--------------------'----------------------------------'
+    .--------------------.----------------------------------.
+    | STUB               :   * *  HARVEST FAIR RAFFLE  * *  |
+    | Name _____________ :      Keep this half to claim     |
+    | No.                :       No. ****************       |
+    '--------------------'----------------------------------'
+
+    """
+
+  expect run_demo("--first 1 --count 3 --up 2 --book 1") == Outcome { code: 0, printed }
+}
+
+test "without books, the sheets are the roll with gaps in it" {
+  sheets = run_demo("--count 128 --up {each(1, 2, 64)}")
+  expect sheets.code == 0
+  expect sheets.printed.replace("\n\n", "\n") == run_demo("--count 128").printed
+}
+
+test "a job of no serials prints nothing" {
+  expect run_demo("--count 0 --up 2") == Outcome { code: 0 }
+}
+
+test "a job that won't fit prints no ticket" {
+  expect run_demo("--first 999999999999 --count 2 --up 2") == Outcome {
+    code: 1,
+    logged: [
+      "the job was refused: position 1, field 0: the number needs 16 bytes, and its field has 14",
+    ],
+  }
+
+  expect run_demo("--first 18446744073709551615 --count 2 --up 2")
+    == Outcome { code: 1, logged: ["the job was refused: the serials would run past 64 bits"] }
+}
+
+test "a bad command line prints no ticket" {
+  outcome = run_demo(
+    each("--up 0", "--up 65", "--book 5", "--up 2 --book 0", "--first 18446744073709551615")
+  )
+
+  expect outcome.code == 2 and outcome.printed == ""
+}
