@@ -50,6 +50,10 @@ pub BadStamp is Shown {
 
 // A run of serials, and where each goes on its sheets.
 pub type Job { plan: Plan, sheet_size: Size, positions: List<List<Field>> }
+  claim @positions.size == @plan.position_count
+  claim are_inside(@positions, @sheet_size),
+    are_apart(@positions),
+    are_wide_enough(@positions, @plan)
 
 // Each of `positions` is one ticket on a sheet, and lists the fields that show its serial.
 pub fn Job.new(
@@ -59,6 +63,30 @@ pub fn Job.new(
   order: Order,
   take positions: List<List<Field>>,
 ) -> Job fails BadJob {
+  spec given = old positions
+
+  // Each of these says that the job has got past one more reason.
+  spec has_fields = given.size > 0 and every fields in given { fields.size > 0 }
+  spec is_in_range = has_fields and first + count - 1 <= u64.max_value()
+  spec is_inside = is_in_range and are_inside(given, sheet_size)
+  spec is_apart = is_inside and are_apart(given)
+  spec planned = Plan.of(first, count, order, given.size)
+  claim if fails :no_positions { given.size == 0 }
+  claim if fails :no_fields(p) { p < given.size and given[p].size == 0 }
+  claim if fails :past_64_bits { has_fields and not is_in_range }
+  claim if fails :outside_sheet(id) { is_in_range and is_first_outside(given, sheet_size, id) }
+  claim if fails :shared_byte(one, other) { is_inside and share_a_byte(given, one, other) }
+  claim if fails :too_narrow(id, sizes) {
+    is_apart and planned is some(plan) and is_first_narrow(given, plan, id, sizes)
+  }
+
+  claim if succeeds {
+    is_apart
+      and planned == result.plan
+      and result.sheet_size == sheet_size
+      and identical(result.positions, given)
+  }
+
   if positions.is_empty() { fail :no_positions }
   if positions.find_where(fields => fields.is_empty()) is some(position) {
     fail :no_fields(position)
@@ -71,10 +99,18 @@ pub fn Job.new(
   Job { plan, sheet_size, positions }
 }
 
-pub fn Job.sheet_count(self) -> u64 { @plan.sheet_count }
+pub fn Job.sheet_count(self) -> u64 {
+  claim result == @plan.sheet_count
+
+  @plan.sheet_count
+}
 
 // Returns where a serial is printed, or none if it isn't in the job.
-pub fn Job.find(self, serial: u64) -> Place? { @plan.find(serial) }
+pub fn Job.find(self, serial: u64) -> Place? {
+  claim result == @plan.find(serial)
+
+  @plan.find(serial)
+}
 
 // Sets every field of a sheet, and leaves the rest of `buffer` alone. Sheets can be stamped in any
 // order, and again. If it fails, it changes nothing.
@@ -100,6 +136,12 @@ inline fn Field.stamp(self, edit buffer: [u8], serial: u64?) {
 
 // Returns the first field that reaches outside the sheet.
 fn find_outside(positions: [List<Field>], sheet_size: Size) -> FieldId? {
+  claim if result is some(id) {
+    is_first_outside(positions, sheet_size, id)
+  } else {
+    are_inside(positions, sheet_size)
+  }
+
   for p, fields in positions {
     for f, field in fields {
       if field.offset + field.size > sheet_size { return FieldId { position: p, field: f } }
@@ -112,9 +154,19 @@ fn find_outside(positions: [List<Field>], sheet_size: Size) -> FieldId? {
 // Returns two fields that share a byte. In order of their offsets, if any two do then two neighbors
 // do, so a sheet with many fields needn't have every pair compared.
 fn find_overlap(positions: [List<Field>]) -> (FieldId, FieldId)? {
+  claim if result is some((one, other)) {
+    share_a_byte(positions, one, other)
+  } else {
+    are_apart(positions)
+  }
+
   var spans = spans_of(positions)
   spans.sort_by_int(span => span.start)
   for i in 1..spans.size {
+    invariant every b in 0..min(i, spans.size) {
+      every a in 0..b { spans[a].end <= spans[b].start }
+    }
+
     if spans[i].start < spans[i - 1].end { return (spans[i - 1].id, spans[i].id) }
   }
 
@@ -125,9 +177,15 @@ data Span { id: FieldId, start: Int, end: Int }
 
 // Leaves out the fields that have no bytes, since they can't share one.
 fn spans_of(positions: [List<Field>]) -> List<Span> {
+  claim are_spans_before(result, positions, positions.size, 0)
+
   var spans = List<Span>()
   for p, fields in positions {
+    invariant are_spans_before(spans, positions, p, 0)
+
     for f, field in fields {
+      invariant are_spans_before(spans, positions, p, f)
+
       if field.size == 0 { continue }
       id = FieldId { position: p, field: f }
       spans.push(Span { id, start: field.offset, end: field.offset + field.size })
@@ -139,6 +197,12 @@ fn spans_of(positions: [List<Field>]) -> List<Span> {
 
 // Returns the first field that's too narrow for the largest serial that it would get.
 fn find_narrow(positions: [List<Field>], plan: Plan) -> (FieldId, TooNarrow)? {
+  claim if result is some((id, sizes)) {
+    is_first_narrow(positions, plan, id, sizes)
+  } else {
+    are_wide_enough(positions, plan)
+  }
+
   for p, fields in positions {
     largest = plan.largest_at(p) else continue
     for f, field in fields {
@@ -150,4 +214,97 @@ fn find_narrow(positions: [List<Field>], plan: Plan) -> (FieldId, TooNarrow)? {
   }
 
   none
+}
+
+// The rest of this file is for the claims above and their proofs, and is never built.
+
+spec fn has_field(positions: [List<Field>], id: FieldId) -> Bool {
+  id.position < positions.size and id.field < positions[id.position].size
+}
+
+spec fn Field.end(self) -> Int { @offset + @size }
+
+spec fn are_inside(positions: [List<Field>], sheet_size: Size) -> Bool {
+  every fields in positions {
+    every field in fields { field.end() <= sheet_size }
+  }
+}
+
+spec fn is_first_outside(positions: [List<Field>], sheet_size: Size, id: FieldId) -> Bool {
+  has_field(positions, id)
+    and positions[id.position][id.field].end() > sheet_size
+    and are_inside(positions[..id.position], sheet_size)
+    and every f in 0..id.field { positions[id.position][f].end() <= sheet_size }
+}
+
+spec fn Field.overlaps(self, other: Field) -> Bool {
+  max(@offset, other.offset) < min(@end(), other.end())
+}
+
+spec fn are_apart(positions: [List<Field>]) -> Bool {
+  every p, fields in positions {
+    every f, field in fields {
+      every q, others in positions {
+        every g, other in others { (p == q and f == g) or not field.overlaps(other) }
+      }
+    }
+  }
+}
+
+spec fn share_a_byte(positions: [List<Field>], one: FieldId, other: FieldId) -> Bool {
+  has_field(positions, one)
+    and has_field(positions, other)
+    and one != other
+    and positions[one.position][one.field].overlaps(positions[other.position][other.field])
+}
+
+spec fn Field.fits(self, serial: u64?) -> Bool {
+  serial is none or serial is some(number) and @format.width(number) <= @size
+}
+
+spec fn are_wide_enough(positions: [List<Field>], plan: Plan) -> Bool {
+  every p, fields in positions {
+    every field in fields { field.fits(plan.largest_at(p)) }
+  }
+}
+
+spec fn is_first_narrow(
+  positions: [List<Field>],
+  plan: Plan,
+  id: FieldId,
+  sizes: TooNarrow,
+) -> Bool {
+  if not has_field(positions, id) { return false }
+  largest = plan.largest_at(id.position) else return false
+  fields = positions[id.position]
+  sizes.needed == fields[id.field].format.width(largest)
+    and sizes.available == fields[id.field].size
+    and sizes.needed > sizes.available
+    and are_wide_enough(positions[..id.position], plan)
+    and every f in 0..id.field { fields[f].fits(largest) }
+}
+
+// Whether there's just one span for each field with any bytes that comes before field `f` of
+// position `p`.
+spec fn are_spans_before(spans: [Span], positions: [List<Field>], p: Int, f: Int) -> Bool {
+  (every span in spans { span.is_of(positions) and span.id.is_before(p, f) })
+    and spans.all_distinct(span => span.id)
+    and every q, fields in positions {
+      every g, field in fields {
+        if field.size > 0 and (q < p or q == p and g < f) {
+          any span in spans { span.id.position == q and span.id.field == g }
+        }
+      }
+    }
+}
+
+spec fn FieldId.is_before(self, p: Int, f: Int) -> Bool {
+  @position < p or @position == p and @field < f
+}
+
+spec fn Span.is_of(self, positions: [List<Field>]) -> Bool {
+  has_field(positions, @id)
+    and @start == positions[@id.position][@id.field].offset
+    and @end == positions[@id.position][@id.field].end()
+    and @start < @end
 }

@@ -133,7 +133,11 @@ pub inline fn Format.write(self, edit field: [u8], number: u64) fails TooNarrow 
 }
 
 // Sets the whole of `field` to the fill, for a ticket that has no number.
-internal fn Format.write_blank(self, edit field: [u8]) { pad(edit field, @fill) }
+internal fn Format.write_blank(self, edit field: [u8]) {
+  claim every byte in field { byte == @blank_byte() }
+
+  pad(edit field, @fill)
+}
 
 // Writes any number that fits, in any format and field.
 fn Format.write_by_groups(self, edit field: [u8], number: u64, width: Size) {
@@ -224,7 +228,7 @@ spec fn Format.is_usual(self, number: u64, field_size: Int) -> Bool {
 }
 
 // The byte that belongs at an index of a field.
-spec fn Format.field_byte(self, number: u64, field_size: Int, index: Int) -> Int {
+internal spec fn Format.field_byte(self, number: u64, field_size: Int, index: Int) -> Int {
   end = if @align == :left { @width(number) } else { field_size }
   if end - @width(number) <= index < end {
     text_byte(number, @groups, end - 1 - index)
@@ -232,6 +236,9 @@ spec fn Format.field_byte(self, number: u64, field_size: Int, index: Int) -> Int
     @fill
   }
 }
+
+// The byte that belongs all over a field that has no number.
+internal spec fn Format.blank_byte(self) -> Int { @fill }
 
 // The byte of a number's text that has `after` bytes to its right.
 internal spec fn text_byte(number: u64, groups: Groups?, after: Int) -> Int {
@@ -286,6 +293,15 @@ proof fn group_bytes(number: u64, groups: Groups, done: Int) {
   } by {
     digits.drops_add_up(number, done * groups.size, more)
   }
+}
+
+// A field that a number fits in has room for every smaller one.
+pub proof fn smaller_is_no_wider(format: Format, smaller: u64, number: u64) {
+  require smaller <= number
+  claim format.width(smaller) <= format.width(number)
+
+  digits.drops_keep_order(smaller, number, digits.count(number))
+  prove digits.count(smaller) <= digits.count(number)
 }
 
 // A ticket must never show a number that's been cut short. However it's grouped, each of the

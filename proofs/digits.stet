@@ -80,3 +80,12 @@ pub proof fn none_past_count(number: u64) {
     if place >= count(number) { drops_add_up(number, count(number), place - count(number)) }
   }
 }
+
+// Dividing by ten never makes the smaller of two numbers the larger.
+pub proof fn drops_keep_order(smaller: Int, number: Int, times: Int) {
+  require 0 <= smaller <= number, times >= 0
+  claim drop_digits(smaller, times) <= drop_digits(number, times)
+  decreases times
+
+  if times > 0 { drops_keep_order(smaller / 10, number / 10, times - 1) }
+}
