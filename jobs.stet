@@ -1,7 +1,9 @@
 // Numbers whole sheets of tickets. A job is checked once, when it's made, so that no sheet can be
 // left half stamped.
 
-import ./numbering { Format, TooNarrow }
+part proofs/jobs
+
+import ./numbering { Format, TooNarrow, smaller_is_no_wider }
 import ./orders { Order, Place, Plan }
 
 // The bytes of a sheet that show a position's serial, such as those on a ticket or on its stub.
@@ -115,17 +117,34 @@ pub fn Job.find(self, serial: u64) -> Place? {
 // Sets every field of a sheet, and leaves the rest of `buffer` alone. Sheets can be stamped in any
 // order, and again. If it fails, it changes nothing.
 pub fn Job.stamp(self, sheet: u64, edit buffer: [u8]) fails BadStamp {
+  claim (fails :no_such_sheet) == (sheet >= @plan.sheet_count)
+  claim (fails :wrong_size) == (sheet < @plan.sheet_count and buffer.size != @sheet_size)
+  claim if fails { buffer == old buffer }
+  claim if succeeds { @is_stamped(sheet, buffer, @positions.size, 0) }
+  claim @keeps_the_rest(old buffer, buffer)
   claim never allocates
+  claim terminates
 
   if sheet >= @plan.sheet_count { fail :no_such_sheet }
   if buffer.size != @sheet_size { fail :wrong_size }
   for p, fields in @positions {
+    invariant @is_stamped(sheet, buffer, p, 0) and @keeps_the_rest(old buffer, buffer)
+
     serial = @plan.serial_at(sheet, p)
-    for field in fields { field.stamp(edit buffer, serial) }
+    for f, field in fields {
+      invariant @is_stamped(sheet, buffer, p, f) and @keeps_the_rest(old buffer, buffer)
+
+      proof serial_fits(self, sheet, p, f)
+      field.stamp(edit buffer, serial)
+    }
   }
 }
 
 inline fn Field.stamp(self, edit buffer: [u8], serial: u64?) {
+  proved require @end() <= buffer.size, @fits(serial)
+  claim @shows(buffer, serial)
+  claim every i, byte in buffer { @covers(i) or byte == (old buffer)[i] }
+
   edit bytes = buffer[@offset..@offset + @size]
   if serial is some(number) {
     @format.write(edit bytes, number) catch _ { panic("a job's fields fit their serials") }
@@ -224,6 +243,38 @@ spec fn has_field(positions: [List<Field>], id: FieldId) -> Bool {
 
 spec fn Field.end(self) -> Int { @offset + @size }
 
+spec fn Field.covers(self, index: Int) -> Bool { @offset <= index < @end() }
+
+// Whether a field has the bytes that a single write gives a serial, or is all fill for none.
+spec fn Field.shows(self, buffer: [u8], serial: u64?) -> Bool {
+  @end() <= buffer.size and every i in @offset..@end() {
+    buffer[i]
+      == if serial is some(number) {
+        @format.field_byte(number, @size, i - @offset)
+      } else {
+        @format.blank_byte()
+      }
+  }
+}
+
+// Whether each field that comes before field `f` of position `p` shows its position's serial.
+spec fn Job.is_stamped(self, sheet: u64, buffer: [u8], p: Int, f: Int) -> Bool {
+  every q, fields in @positions {
+    every g, field in fields {
+      if q < p or q == p and g < f { field.shows(buffer, @plan.serial_at(sheet, q)) }
+    }
+  }
+}
+
+// Whether every byte that has changed is in a field.
+spec fn Job.keeps_the_rest(self, before: [u8], after: [u8]) -> Bool {
+  before.size == after.size and every i, byte in after {
+    byte == before[i] or any fields in @positions {
+      any field in fields { field.covers(i) }
+    }
+  }
+}
+
 spec fn are_inside(positions: [List<Field>], sheet_size: Size) -> Bool {
   every fields in positions {
     every field in fields { field.end() <= sheet_size }
@@ -282,29 +333,4 @@ spec fn is_first_narrow(
     and sizes.needed > sizes.available
     and are_wide_enough(positions[..id.position], plan)
     and every f in 0..id.field { fields[f].fits(largest) }
-}
-
-// Whether there's just one span for each field with any bytes that comes before field `f` of
-// position `p`.
-spec fn are_spans_before(spans: [Span], positions: [List<Field>], p: Int, f: Int) -> Bool {
-  (every span in spans { span.is_of(positions) and span.id.is_before(p, f) })
-    and spans.all_distinct(span => span.id)
-    and every q, fields in positions {
-      every g, field in fields {
-        if field.size > 0 and (q < p or q == p and g < f) {
-          any span in spans { span.id.position == q and span.id.field == g }
-        }
-      }
-    }
-}
-
-spec fn FieldId.is_before(self, p: Int, f: Int) -> Bool {
-  @position < p or @position == p and @field < f
-}
-
-spec fn Span.is_of(self, positions: [List<Field>]) -> Bool {
-  has_field(positions, @id)
-    and @start == positions[@id.position][@id.field].offset
-    and @end == positions[@id.position][@id.field].end()
-    and @start < @end
 }
