@@ -128,8 +128,6 @@ pub fn Job.stamp(self, sheet: u64, edit buffer: [u8]) fails BadStamp {
   if sheet >= @plan.sheet_count { fail :no_such_sheet }
   if buffer.size != @sheet_size { fail :wrong_size }
   for p, fields in @positions {
-    invariant @is_stamped(sheet, buffer, p, 0) and @keeps_the_rest(old buffer, buffer)
-
     serial = @plan.serial_at(sheet, p)
     for f, field in fields {
       invariant @is_stamped(sheet, buffer, p, f) and @keeps_the_rest(old buffer, buffer)
@@ -182,6 +180,7 @@ fn find_overlap(positions: [List<Field>]) -> (FieldId, FieldId)? {
   var spans = spans_of(positions)
   spans.sort_by_int(span => span.start)
   for i in 1..spans.size {
+    // So far, each span ends before any later one starts, and not just the next.
     invariant every b in 0..min(i, spans.size) {
       every a in 0..b { spans[a].end <= spans[b].start }
     }
@@ -200,8 +199,6 @@ fn spans_of(positions: [List<Field>]) -> List<Span> {
 
   var spans = List<Span>()
   for p, fields in positions {
-    invariant are_spans_before(spans, positions, p, 0)
-
     for f, field in fields {
       invariant are_spans_before(spans, positions, p, f)
 
