@@ -76,7 +76,7 @@ fn main() {
     [1000.:*1,000] [.....:******]
     1002 is on sheet 1, at position 1
 
-Stamping 100 million tickets with their stubs, eight to a sheet, takes 2 to 3 s (see Speed).
+Stamping 100 million tickets with their stubs, eight to a sheet, takes about 2 to 3 s (see Speed).
 
 | Call | What it does |
 |-|-|
@@ -169,6 +169,8 @@ For every job:
 The quick way of making digits (`last_pair`, `last_four` and `last_eight` in digits.stet) is proved right for numbers of up to twelve digits. Other modules can't read its answer without proving that their number is that short.
 
 The compiler checks that a write or a stamp never allocates in this package's native build. To check your own build too, put `claim never allocates` on the function that calls it. In JavaScript the bytes are the same, but a write makes garbage and is about 50 to 100 times slower.
+
+To check that stamping can't panic in your own build, put `claim never panics` on the function that calls it. Under your own `must not panic`, Stet doesn't find that proof, and refuses the call of `stamp`. `must only panic explicitly` accepts it.
 
 A write can't touch anything outside the field, since that slice is all that it's given.
 
