@@ -1,7 +1,7 @@
 # Notes
 
 ## Open questions
-- Is a job that would run past 64 bits one that "won't fit"? The demo takes it so, and with `--up` exits with 1. Without `--up` it's a bad command line, which exits with 2.
+- May a job's word be a number? A word such as `2` would make a spare ticket a copy of ticket 2, against rule 6. So a job is refused if a field would show its word exactly as it shows some serial, in the job or not. Any other word is printed, even `1000` where the serial is `1,000`. Should one that only resembles a serial be refused too?
 
 ## Rules that must always hold
 1. A ticket shows the number that it was given. The text is what repeated division by ten would give, for zero, for the largest value and on either side of every power of ten.
@@ -9,8 +9,8 @@
 3. A number that won't fit is refused before any byte changes. It's never cut short, and one that fits is never refused.
 4. Nothing of the last ticket shows through: a write sets every byte of its field.
 5. Formatting keeps up with the rollers. In a native build, writing and stamping never allocate or divide, and tens of millions of tickets take seconds. Presses run native x86-64 builds, and speed is measured by hand.
-6. Over a job's sheets, each of its serials is at exactly one position, in all of that position's fields, and no other serial appears.
-7. Stamping sets every field, whatever was stamped before. A serial looks just as a single write gives it, and a blank position's fields are all fill.
+6. Over a job's sheets, each of its serials is at exactly one position, in all of that position's fields, and no other serial appears, not even as a blank position's word.
+7. Stamping sets every field, whatever was stamped before. A serial looks just as a single write gives it, and every field of a blank position shows all of the job's word, with its fill in the rest.
 8. Stamping touches nothing outside the fields, and a refusal changes no byte.
 9. A bad job is refused when it's made. After that, only a sheet that the job doesn't have, or else a buffer that isn't the sheet's size, is refused.
 10. Neither making a job nor finding a serial takes longer for a larger count.
@@ -22,6 +22,10 @@
 - Sizes count bytes, so a fill or a separator is one byte in the press's own character set.
 - A job's "first" bad field is the one in the lowest position, and then the lowest field, wherever it is on the sheet.
 - A position that's blank on every sheet gets no serial, so its fields are never too narrow, even with no bytes.
+- A position that's blank on any sheet needs room for the word in each of its fields, and one that's never blank needs none.
+- A word that's too long is refused after the five reasons that don't involve it, and one that looks like a serial after that.
+- The word is any bytes, and its size counts bytes. It goes at the end of the field that numbers go to, with no leading zeros or separators. An empty word is the same as none.
 - A field of no bytes shares none, even in the middle of another. It's outside the sheet if its offset is more than the sheet's size.
-- In the demo, `--up` outside 1 to 64, `--book 0` and `--book` without `--up` are bad command lines, which exit with 2.
-- Without `--up`, the demo stops with exit code 1 at the first serial that won't fit (13 digits), without printing that ticket. It refuses at the start a roll that would run past 64 bits.
+- In the demo, `--up` outside 1 to 64, `--book 0`, and `--book` or `--void` without `--up` are bad command lines, which exit with 2.
+- With `--up`, the demo exits with 1 for any refused job, even one that would run past 64 bits.
+- Without `--up`, the demo stops with exit code 1 at the first serial that won't fit (13 digits), without printing that ticket. It refuses at the start a roll that would run past 64 bits, and exits with 2.
