@@ -16,6 +16,15 @@ pub FieldId is Shown {
   fn text(self) -> LogLine { "position {@position}, field {@field}" }
 }
 
+// A job's word needs more bytes than a field has.
+pub data TooLong { needed: Size, available: Size }
+
+pub TooLong is Shown {
+  fn text(self) -> LogLine {
+    "the word needs {@needed} bytes, and its field has {@available}"
+  }
+}
+
 // Why a job was refused. If several reasons apply, it's the first of them.
 pub type BadJob =
   | no_positions
@@ -24,6 +33,7 @@ pub type BadJob =
   | outside_sheet(FieldId)
   | shared_byte(FieldId, FieldId)
   | too_narrow(FieldId, TooNarrow)  // for the largest serial that this field would get
+  | word_too_long(FieldId, TooLong)
 
 pub BadJob is Shown {
   fn text(self) -> LogLine {
@@ -34,6 +44,7 @@ pub BadJob is Shown {
       :outside_sheet(id) => "{id} reaches outside the sheet"
       :shared_byte(one, other) => "{one} shares a byte with {other}"
       :too_narrow(id, sizes) => "{id}: {sizes}"
+      :word_too_long(id, sizes) => "{id}: {sizes}"
     }
   }
 }
@@ -51,19 +62,22 @@ pub BadStamp is Shown {
 }
 
 // A run of serials, and where each goes on its sheets.
-pub type Job { plan: Plan, sheet_size: Size, positions: List<List<Field>> }
+pub type Job { plan: Plan, sheet_size: Size, positions: List<List<Field>>, word: List<u8> }
   claim @positions.size == @plan.position_count
   claim are_inside(@positions, @sheet_size),
     are_apart(@positions),
-    are_wide_enough(@positions, @plan)
+    are_wide_enough(@positions, @plan),
+    have_room(@positions, @plan, @word)
 
-// Each of `positions` is one ticket on a sheet, and lists the fields that show its serial.
+// Each of `positions` is one ticket on a sheet, and lists the fields that show its serial. Where
+// a position is blank, they show `word`, such as "VOID", which is in the press's character set.
 pub fn Job.new(
   first: u64,
   count: u64,
   sheet_size: Size,
   order: Order,
   take positions: List<List<Field>>,
+  word: [u8] = "",
 ) -> Job fails BadJob {
   spec given = old positions
 
@@ -82,11 +96,19 @@ pub fn Job.new(
     is_apart and planned is some(plan) and is_first_narrow(given, plan, id, sizes)
   }
 
+  claim if fails :word_too_long(id, sizes) {
+    is_apart
+      and planned is some(plan)
+      and are_wide_enough(given, plan)
+      and is_first_without_room(given, plan, word, id, sizes)
+  }
+
   claim if succeeds {
     is_apart
       and planned == result.plan
       and result.sheet_size == sheet_size
       and identical(result.positions, given)
+      and result.word == word
   }
 
   if positions.is_empty() { fail :no_positions }
@@ -98,7 +120,8 @@ pub fn Job.new(
   if find_outside(positions, sheet_size) is some(id) { fail :outside_sheet(id) }
   if find_overlap(positions) is some((one, other)) { fail :shared_byte(one, other) }
   if find_narrow(positions, plan) is some((id, sizes)) { fail :too_narrow(id, sizes) }
-  Job { plan, sheet_size, positions }
+  if find_no_room(positions, plan, word) is some((id, sizes)) { fail :word_too_long(id, sizes) }
+  Job { plan, sheet_size, positions, word }
 }
 
 pub fn Job.sheet_count(self) -> u64 {
@@ -133,21 +156,21 @@ pub fn Job.stamp(self, sheet: u64, edit buffer: [u8]) fails BadStamp {
       invariant @is_stamped(sheet, buffer, p, f) and @keeps_the_rest(old buffer, buffer)
 
       proof serial_fits(self, sheet, p, f)
-      field.stamp(edit buffer, serial)
+      field.stamp(edit buffer, serial, @word)
     }
   }
 }
 
-inline fn Field.stamp(self, edit buffer: [u8], serial: u64?) {
-  proved require @end() <= buffer.size, @fits(serial)
-  claim @shows(buffer, serial)
+inline fn Field.stamp(self, edit buffer: [u8], serial: u64?, word: [u8]) {
+  proved require @end() <= buffer.size, @fits(serial), serial is not none or word.size <= @size
+  claim @shows(buffer, serial, word)
   claim every i, byte in buffer { @covers(i) or byte == (old buffer)[i] }
 
   edit bytes = buffer[@offset..@offset + @size]
   if serial is some(number) {
     @format.write(edit bytes, number) catch _ { panic("a job's fields fit their serials") }
   } else {
-    @format.write_blank(edit bytes)
+    @format.write_blank(edit bytes, word)
   }
 }
 
@@ -232,6 +255,29 @@ fn find_narrow(positions: [List<Field>], plan: Plan) -> (FieldId, TooNarrow)? {
   none
 }
 
+// Returns the first field that would show the word, and is too narrow for it.
+fn find_no_room(positions: [List<Field>], plan: Plan, word: [u8]) -> (FieldId, TooLong)? {
+  claim if result is some((id, sizes)) {
+    is_first_without_room(positions, plan, word, id, sizes)
+  } else {
+    have_room(positions, plan, word)
+  }
+
+  for p, fields in positions {
+    if not plan.is_ever_blank(p) { continue }
+    for f, field in fields {
+      if word.size > field.size {
+        return (
+          FieldId { position: p, field: f },
+          TooLong { needed: word.size, available: field.size },
+        )
+      }
+    }
+  }
+
+  none
+}
+
 // The rest of this file is for the claims above and their proofs, and is never built.
 
 spec fn has_field(positions: [List<Field>], id: FieldId) -> Bool {
@@ -242,14 +288,14 @@ spec fn Field.end(self) -> Int { @offset + @size }
 
 spec fn Field.covers(self, index: Int) -> Bool { @offset <= index < @end() }
 
-// Whether a field has the bytes that a single write gives a serial, or is all fill for none.
-spec fn Field.shows(self, buffer: [u8], serial: u64?) -> Bool {
+// Whether a field has the bytes that a single write gives a serial, or has the word for none.
+spec fn Field.shows(self, buffer: [u8], serial: u64?, word: [u8]) -> Bool {
   @end() <= buffer.size and every i in @offset..@end() {
     buffer[i]
       == if serial is some(number) {
         @format.field_byte(number, @size, i - @offset)
       } else {
-        @format.blank_byte()
+        @format.blank_byte(word, @size, i - @offset)
       }
   }
 }
@@ -258,7 +304,7 @@ spec fn Field.shows(self, buffer: [u8], serial: u64?) -> Bool {
 spec fn Job.is_stamped(self, sheet: u64, buffer: [u8], p: Int, f: Int) -> Bool {
   every q, fields in @positions {
     every g, field in fields {
-      if q < p or q == p and g < f { field.shows(buffer, @plan.serial_at(sheet, q)) }
+      if q < p or q == p and g < f { field.shows(buffer, @plan.serial_at(sheet, q), @word) }
     }
   }
 }
@@ -330,4 +376,28 @@ spec fn is_first_narrow(
     and sizes.needed > sizes.available
     and are_wide_enough(positions[..id.position], plan)
     and every f in 0..id.field { fields[f].fits(largest) }
+}
+
+// Whether the word fits in each field that would show it.
+spec fn have_room(positions: [List<Field>], plan: Plan, word: [u8]) -> Bool {
+  every p, fields in positions {
+    every field in fields { not plan.is_ever_blank(p) or word.size <= field.size }
+  }
+}
+
+spec fn is_first_without_room(
+  positions: [List<Field>],
+  plan: Plan,
+  word: [u8],
+  id: FieldId,
+  sizes: TooLong,
+) -> Bool {
+  if not has_field(positions, id) { return false }
+  fields = positions[id.position]
+  plan.is_ever_blank(id.position)
+    and sizes.needed == word.size
+    and sizes.available == fields[id.field].size
+    and sizes.needed > sizes.available
+    and have_room(positions[..id.position], plan, word)
+    and every f in 0..id.field { word.size <= fields[f].size }
 }

@@ -98,13 +98,15 @@ fn Job.stamped(self, sheet: u64) -> Text {
   buffer.utf8_lossy()
 }
 
-fn stubs_and_tickets() -> Job {
+fn stubs_and_tickets(word: [u8] = "", count: u64 = 3) -> Job {
   stub = Format(min_digits: 4, fill: '.', align: :left)
   ticket = Format(groups: Groups {}, fill: '*')
-  Job(999, 3, 26, books_of(1), [
+  positions: List<List<Field>> = [
     [Field { offset: 0, size: 5, format: stub }, Field { offset: 6, size: 6, format: ticket }],
     [Field { offset: 13, size: 5, format: stub }, Field { offset: 19, size: 6, format: ticket }],
-  ])
+  ]
+
+  Job(999, count, 26, books_of(1), positions, word)
 }
 
 test "sheets are stamped over one another, and again" {
@@ -144,6 +146,83 @@ test "a position is blank after the largest serial" {
   job = Job(1, largest, 40, books_of(10), [[at(0, 20)], [at(20, 20)]])
   expect job.stamped(9_223_372_036_854_775_804) == " 922337203685477580518446744073709551615"
   expect job.stamped(9_223_372_036_854_775_805) == " 9223372036854775806                    "
+}
+
+test "a word is stamped over a serial, and a serial over the word" {
+  job = stubs_and_tickets("VOID")
+  var buffer = List.filled(26, u8('#'))
+  job.stamp(0, edit buffer)
+  expect buffer.utf8_lossy() == "0999.#***999#1001.#*1,001#"
+  job.stamp(1, edit buffer)
+  expect buffer.utf8_lossy() == "1000.#*1,000#VOID.#**VOID#"
+  job.stamp(0, edit buffer)
+  expect buffer.utf8_lossy() == "0999.#***999#1001.#*1,001#"
+}
+
+test "a word gets no zeros or separators, and may fill a field or be empty" {
+  expect stubs_and_tickets("SPARE").stamped(1) == "1000.#*1,000#SPARE#*SPARE#"
+  expect stubs_and_tickets("X").stamped(1) == "1000.#*1,000#X....#*****X#"
+  expect stubs_and_tickets("").stamped(1) == "1000.#*1,000#.....#******#"
+}
+
+test "a word is any bytes, and the job keeps its own copy" {
+  var word: List<u8> = [0xe5, 0, 0xff], buffer = List.filled(26, u8('#'))
+  job = stubs_and_tickets(word)
+  word.fill('?')
+  job.stamp(1, edit buffer)
+  expect buffer[13..] == concat([[0xe5, 0, 0xff], "..#***", [0xe5, 0, 0xff], "#"])
+}
+
+fn too_long(position: Size, field: Size, needed: Size, available: Size) -> BadJob {
+  :word_too_long(FieldId { position, field }, TooLong { needed, available })
+}
+
+test "a word that's too long is refused, unless there's no blank" {
+  expect stubs_and_tickets("NO SALE") fails too_long(1, 0, 7, 5)
+  expect stubs_and_tickets("NO SALE", count: 4).stamped(1) == "1000.#*1,000#1002.#*1,002#"
+  expect "{too_long(1, 0, 7, 5)}"
+    == "position 1, field 0: the word needs 7 bytes, and its field has 5"
+}
+
+fn one_narrow_of_three(first: u64, count: u64, order: Order, word: [u8]) -> Job {
+  format = Format(fill: '.')
+  positions: List<List<Field>> = [
+    [Field { offset: 0, size: 1, format }],
+    [Field { offset: 1, size: 4, format }],
+    [Field { offset: 5, size: 4, format }],
+  ]
+
+  Job(first, count, 9, order, positions, word)
+}
+
+test "a position that's never blank needs no room for the word" {
+  across = one_narrow_of_three(1, 4, :across, "VOID")
+  expect across.stamped(0) == "1...2...3" and across.stamped(1) == "4VOIDVOID"
+  stacked = one_narrow_of_three(1, 4, books_of(1), "VOID")
+  expect stacked.stamped(0) == "1...3VOID" and stacked.stamped(1) == "2...4VOID"
+}
+
+test "the first field that would show a long word is named, after any other reason" {
+  expect one_narrow_of_three(1, 4, :across, "CANCELLED") fails too_long(1, 0, 9, 4)
+  expect one_narrow_of_three(1, 4, books_of(1), "CANCELLED") fails too_long(2, 0, 9, 4)
+  expect one_narrow_of_three(7, 4, :across, "CANCELLED") fails :too_narrow(
+    FieldId { position: 0, field: 0 },
+    TooNarrow { needed: 2, available: 1 },
+  )
+
+  expect one_narrow_of_three(1, 0, each(:across, books_of(1)), "CANCELLED").sheet_count() == 0
+}
+
+test "a field of no bytes has no room for a word" {
+  expect Job(1, 1, 10, :across, [[at(0, 5)], [at(5, 5), at(2, 0)]], "X") fails too_long(1, 1, 1, 0)
+}
+
+test "the word follows the largest serial, and is checked at once" {
+  two: List<List<Field>> = [[at(0, 20)], [at(20, 20)]]
+  job = Job(1, largest, 40, books_of(10), two, "VOID")
+  expect job.stamped(9_223_372_036_854_775_804) == " 922337203685477580518446744073709551615"
+  expect job.stamped(9_223_372_036_854_775_805) == " 9223372036854775806                VOID"
+  expect Job(1, largest, 40, books_of(10), two, "X".repeat(21)) fails too_long(1, 0, 21, 20)
 }
 
 data PlainField { id: FieldId, offset: Size, size: Size, style: plain.Style }
@@ -190,8 +269,8 @@ fn PlainField.real(self) -> Field {
   Field { offset: @offset, size: @size, format }
 }
 
-// Tries each field with every serial that it gets.
-fn plain_refusal(fields: [PlainField], sheets: [List<u64?>]) -> BadJob? {
+// Tries each field with every serial that it gets, and then with the word if it gets that.
+fn plain_refusal(fields: [PlainField], sheets: [List<u64?>], word: [u8]) -> BadJob? {
   for field in fields {
     serials = sheets.filter_map(sheet => sheet[field.id.position])
     needed = serials.map(serial => plain.text(field.style, serial).size).max() else continue
@@ -200,16 +279,23 @@ fn plain_refusal(fields: [PlainField], sheets: [List<u64?>]) -> BadJob? {
     }
   }
 
+  blanks = fields.filter(field => sheets.any(sheet => sheet[field.id.position] is none))
+  for field in blanks {
+    if word.size > field.size {
+      return :word_too_long(field.id, TooLong { needed: word.size, available: field.size })
+    }
+  }
+
   none
 }
 
-fn plain_sheet(fields: [PlainField], serials: [u64?]) -> List<u8> {
+fn plain_sheet(fields: [PlainField], serials: [u64?], word: [u8]) -> List<u8> {
   var sheet = List.filled(slots * slot_size, u8('#'))
   for field in fields {
     bytes = if serials[field.id.position] is some(serial) {
       plain.field(field.style, serial, field.size) else panic("{serial} doesn't fit")
     } else {
-      List.filled(field.size, field.style.fill)
+      plain.filled_out(field.style, word, field.size) else panic("the word doesn't fit")
     }
 
     for i, byte in bytes { sheet[field.offset + i] = byte }
@@ -220,26 +306,28 @@ fn plain_sheet(fields: [PlainField], serials: [u64?]) -> List<u8> {
 
 test "jobs near each power of ten match the plain version, stamped backwards" (seed: u64) {
   var rng = random.new(seed)
+  has_word = each(false, true)
   for exponent in 1..20 {
     first = u64(10).pow(exponent) - u64(rng.below(11))
     (count, up, book_size) = (rng.below(20), 1 + rng.below(4), rng.below(5))
     fields = scattered_fields(edit rng, up, first)
     sheets = plain.sheets(first, count, up, book_size)
+    word = rng.bytes(if has_word { 1 + rng.below(exponent + 6) } else { 0 })
 
     var positions = List.filled(up, List<Field>())
     for field in fields { positions[field.id.position].push(field.real()) }
     order: Order = if book_size == 0 { :across } else { books_of(u64(book_size)) }
-    job = Job(first, u64(count), slots * slot_size, order, positions) catch e {
-      expect plain_refusal(fields, sheets) == e
+    job = Job(first, u64(count), slots * slot_size, order, positions, word) catch e {
+      expect plain_refusal(fields, sheets, word) == e
       continue
     }
 
-    expect plain_refusal(fields, sheets) is none
+    expect plain_refusal(fields, sheets, word) is none
     expect job.sheet_count() == u64(sheets.size)
     var buffer = List.filled(slots * slot_size, u8('#'))
     for sheet, serials in reverse sheets {
       job.stamp(u64(sheet), edit buffer)
-      expect buffer == plain_sheet(fields, serials)
+      expect buffer == plain_sheet(fields, serials, word)
     }
   }
 }

@@ -16,6 +16,7 @@ pub type Job = jobs.Job
 pub type Field = jobs.Field
 pub type FieldId = jobs.FieldId
 pub type BadJob = jobs.BadJob
+pub type TooLong = jobs.TooLong
 pub type BadStamp = jobs.BadStamp
 pub type Order = orders.Order
 pub type Books = orders.Books
@@ -132,11 +133,14 @@ pub inline fn Format.write(self, edit field: [u8], number: u64) fails TooNarrow 
   }
 }
 
-// Sets the whole of `field` to the fill, for a ticket that has no number.
-internal fn Format.write_blank(self, edit field: [u8]) {
-  claim every byte in field { byte == @blank_byte() }
+// Sets the whole of `field` for a ticket that has no number. The word goes where a number would.
+internal fn Format.write_blank(self, edit field: [u8], word: [u8]) {
+  proved require word.size <= field.size
+  claim every i, byte in field { byte == @blank_byte(word, field.size, i) }
 
   pad(edit field, @fill)
+  start = if @align == :left { 0 } else { field.size - word.size }
+  field[start..start + word.size].copy_from(word)
 }
 
 // Writes any number that fits, in any format and field.
@@ -237,8 +241,11 @@ internal spec fn Format.field_byte(self, number: u64, field_size: Int, index: In
   }
 }
 
-// The byte that belongs all over a field that has no number.
-internal spec fn Format.blank_byte(self) -> Int { @fill }
+// The byte that belongs at an index of a field that has a word in place of a number.
+internal spec fn Format.blank_byte(self, word: [u8], field_size: Int, index: Int) -> Int {
+  end = if @align == :left { word.size } else { field_size }
+  if end - word.size <= index < end { word[word.size - (end - index)] } else { @fill }
+}
 
 // The byte of a number's text that has `after` bytes to its right.
 internal spec fn text_byte(number: u64, groups: Groups?, after: Int) -> Int {

@@ -87,6 +87,13 @@ pub fn Plan.largest_at(self, position: Size) -> u64? {
   @serial_at(last_sheet, position)
 }
 
+// Whether a position is blank on any sheet. Its serials only grow, so the last sheet tells.
+pub fn Plan.is_ever_blank(self, position: Size) -> Bool {
+  claim result == any sheet in 0..@sheet_count { not @has(@due_at(sheet, position)) }
+
+  @sheet_count > 0 and @serial_at(@sheet_count - 1, position) is none
+}
+
 // Returns none if the serial isn't one of the plan's.
 pub fn Plan.find(self, serial: u64) -> Place? {
   claim (result is not none) == @has(serial)

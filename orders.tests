@@ -65,6 +65,7 @@ test "every small plan matches the plain version" {
     expect plan.find(first -% 1) is none and plan.find(first +% u64(count)) is none
     for position in 0..positions {
       expect plan.largest_at(position) == sheets.filter_map(serials => serials[position]).max()
+      expect plan.is_ever_blank(position) == sheets.any(serials => serials[position] is none)
       for sheet, serials in sheets {
         expect plan.serial_at(u64(sheet), position) == serials[position]
         if serials[position] is some(serial) {

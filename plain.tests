@@ -43,7 +43,12 @@ pub fn text(style: Style, number: u64) -> List<u8> {
 
 // What a field of this size should hold, or none if the number should be refused.
 pub fn field(style: Style, number: u64, size: Size) -> List<u8>? {
-  var bytes = text(style, number)
+  filled_out(style, text(style, number), size)
+}
+
+// The same for a number's text or a word, as it stands.
+pub fn filled_out(style: Style, shown: [u8], size: Size) -> List<u8>? {
+  var bytes = copy shown
   if bytes.size > size { return none }
   while bytes.size < size {
     if style.is_left_aligned { bytes.push(style.fill) } else { bytes.insert(0, style.fill) }
