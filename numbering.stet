@@ -139,6 +139,7 @@ internal fn Format.write_blank(self, edit field: [u8], word: [u8]) {
   claim every i, byte in field { byte == @blank_byte(word, field.size, i) }
 
   pad(edit field, @fill)
+  if word.is_empty() { return }  // Even a copy of no bytes costs a call.
   start = if @align == :left { 0 } else { field.size - word.size }
   field[start..start + word.size].copy_from(word)
 }

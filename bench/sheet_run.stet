@@ -2,7 +2,13 @@
 import cli
 import numbering { BookSize, Books, Field, Format, Groups, Job, Order }
 
-data Run { first: u64 = 1, count: u64 = 100_000_000, up: Size = 8, book: BookSize = 25 }
+data Run {
+  first: u64 = 1,
+  count: u64 = 100_000_000,
+  up: Size = 8,
+  book: BookSize = 25,
+  word: Text = "",
+}
 
 Run is cli.Cli
 
@@ -22,7 +28,7 @@ fn fields_at(position: Size) -> List<Field> {
 fn time_job(run: Run, name: Str, order: Order) {
   var buffer = List.filled(run.up * pitch, u8(' ')), checksum: u64 = 0
   start = Clock.monotonic()
-  job = Job(run.first, run.count, buffer.size, order, List.filled_by(run.up, fields_at))
+  job = Job(run.first, run.count, buffer.size, order, List.filled_by(run.up, fields_at), run.word)
   made = Clock.monotonic()
   for sheet in 0..job.sheet_count() {
     job.stamp(sheet, edit buffer)
