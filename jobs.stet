@@ -34,6 +34,7 @@ pub type BadJob =
   | shared_byte(FieldId, FieldId)
   | too_narrow(FieldId, TooNarrow)  // for the largest serial that this field would get
   | word_too_long(FieldId, TooLong)
+  | word_is_serial(FieldId, u64)  // this field would show the word just as it shows that serial
 
 pub BadJob is Shown {
   fn text(self) -> LogLine {
@@ -45,6 +46,7 @@ pub BadJob is Shown {
       :shared_byte(one, other) => "{one} shares a byte with {other}"
       :too_narrow(id, sizes) => "{id}: {sizes}"
       :word_too_long(id, sizes) => "{id}: {sizes}"
+      :word_is_serial(id, serial) => "{id}: the word would look like serial {serial}"
     }
   }
 }
@@ -121,6 +123,10 @@ pub fn Job.new(
   if find_overlap(positions) is some((one, other)) { fail :shared_byte(one, other) }
   if find_narrow(positions, plan) is some((id, sizes)) { fail :too_narrow(id, sizes) }
   if find_no_room(positions, plan, word) is some((id, sizes)) { fail :word_too_long(id, sizes) }
+  if find_lookalike(positions, plan, word) is some((id, serial)) {
+    fail :word_is_serial(id, serial)
+  }
+
   Job { plan, sheet_size, positions, word }
 }
 
@@ -271,6 +277,21 @@ fn find_no_room(positions: [List<Field>], plan: Plan, word: [u8]) -> (FieldId, T
           FieldId { position: p, field: f },
           TooLong { needed: word.size, available: field.size },
         )
+      }
+    }
+  }
+
+  none
+}
+
+// Returns the first field where the word would pass for a serial, in the job or not. A spare could
+// then be sold, and its holder could claim someone else's prize.
+fn find_lookalike(positions: [List<Field>], plan: Plan, word: [u8]) -> (FieldId, u64)? {
+  for p, fields in positions {
+    if not plan.is_ever_blank(p) { continue }
+    for f, field in fields {
+      if field.format.lookalike(word) is some(serial) {
+        return (FieldId { position: p, field: f }, serial)
       }
     }
   }

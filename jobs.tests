@@ -225,6 +225,66 @@ test "the word follows the largest serial, and is checked at once" {
   expect Job(1, largest, 40, books_of(10), two, "X".repeat(21)) fails too_long(1, 0, 21, 20)
 }
 
+fn like_serial(position: Size, field: Size, serial: u64) -> BadJob {
+  :word_is_serial(FieldId { position, field }, serial)
+}
+
+test "a word that would make a spare look like a numbered ticket is refused" {
+  expect stubs_and_tickets(each("1000", "1000.")) fails like_serial(1, 0, 1000)
+  expect stubs_and_tickets("1,000") fails like_serial(1, 1, 1000)
+  expect stubs_and_tickets(each("999", "**999")) fails like_serial(1, 1, 999)
+  expect stubs_and_tickets("0000") fails like_serial(1, 0, 0)
+  expect "{like_serial(1, 0, 7)}" == "position 1, field 0: the word would look like serial 7"
+}
+
+test "any other word with digits is stamped as it stands" {
+  expect stubs_and_tickets("V01D").stamped(1) == "1000.#*1,000#V01D.#**V01D#"
+  expect stubs_and_tickets("NO 7").stamped(1) == "1000.#*1,000#NO 7.#**NO 7#"
+  expect stubs_and_tickets("00").stamped(1) == "1000.#*1,000#00...#****00#"
+  expect stubs_and_tickets("1000", count: 4).stamped(1) == "1000.#*1,000#1002.#*1,002#"
+}
+
+test "a word is a serial only up to 64 bits, and its length is checked first" {
+  two: List<List<Field>> = [[at(0, 20)], [at(20, 20)]]
+  expect Job(1, 1, 40, :across, two, "18446744073709551615") fails like_serial(1, 0, largest)
+  expect Job(1, 1, 40, :across, two, "18446744073709551616").sheet_count() == 1
+  expect Job(1, 1, 9, :across, [[at(0, 4)], [at(4, 4), at(8, 1)]], "22") fails too_long(1, 1, 2, 1)
+}
+
+test "a short word is refused exactly when its field would match some number's" {
+  style = plain.Style {
+    min_digits: each(0, 2),
+    group_size: each(0, 1, 2),
+    separator: '-',
+    fill: each('-', '*'),
+    is_left_aligned: each(false, true),
+  }
+
+  size = each(4, 6)
+  blank = PlainField { id: FieldId { position: 1, field: 0 }, offset: 1, size, style }.real()
+
+  // These words have at most four digits, and none is above 1.
+  var numbers = Map<List<u8>, u64>()
+  for number in 0..=u64(1111) {
+    if plain.field(style, number, size) is some(bytes) { numbers[bytes] = number }
+  }
+
+  var words: List<List<u8>> = [[]]
+  for _ in 0..4 {
+    words = words.flat_map(word => "01-*".bytes.map(byte => word + [byte]))
+  }
+
+  for longest in words {
+    for word_size in 0..=4 {
+      word = longest[..word_size]
+      shown = plain.filled_out(style, word, size) else panic("the word doesn't fit")
+      var refused: BadJob? = none
+      _ = Job(1, 1, 7, :across, [[at(0, 1)], [blank]], word) catch e { refused = e }
+      expect refused == numbers.get(shown).map(serial => like_serial(1, 0, serial))
+    }
+  }
+}
+
 data PlainField { id: FieldId, offset: Size, size: Size, style: plain.Style }
 
 const slots = 12
@@ -286,6 +346,14 @@ fn plain_refusal(fields: [PlainField], sheets: [List<u64?>], word: [u8]) -> BadJ
     }
   }
 
+  serial = try word.filter(byte => byte.is_digit()).to_u64()
+  for field in blanks {
+    if plain.field(field.style, serial, field.size)
+        == plain.filled_out(field.style, word, field.size) {
+      return :word_is_serial(field.id, serial)
+    }
+  }
+
   none
 }
 
@@ -306,13 +374,17 @@ fn plain_sheet(fields: [PlainField], serials: [u64?], word: [u8]) -> List<u8> {
 
 test "jobs near each power of ten match the plain version, stamped backwards" (seed: u64) {
   var rng = random.new(seed)
-  has_word = each(false, true)
+  kind_of_word = each("none", "any bytes", "a serial")
   for exponent in 1..20 {
     first = u64(10).pow(exponent) - u64(rng.below(11))
     (count, up, book_size) = (rng.below(20), 1 + rng.below(4), rng.below(5))
     fields = scattered_fields(edit rng, up, first)
     sheets = plain.sheets(first, count, up, book_size)
-    word = rng.bytes(if has_word { 1 + rng.below(exponent + 6) } else { 0 })
+    word: List<u8> = match kind_of_word {
+      "none" => []
+      "any bytes" => rng.bytes(1 + rng.below(exponent + 6))
+      else => plain.text(fields[rng.below(fields.size)].style, first)
+    }
 
     var positions = List.filled(up, List<Field>())
     for field in fields { positions[field.id.position].push(field.real()) }

@@ -144,6 +144,26 @@ internal fn Format.write_blank(self, edit field: [u8], word: [u8]) {
   field[start..start + word.size].copy_from(word)
 }
 
+// Returns the number that a blank with this word couldn't be told from, if there is one. A field's
+// size makes no difference, since the rest of it is fill either way.
+internal fn Format.lookalike(self, word: [u8]) -> u64? {
+  number = try read_digits(word)
+  var written = copy word
+  @write(edit written, number) catch _ { return none }
+  if written == word { number } else { none }
+}
+
+// Returns the number that a text's digits make, whatever is between them, or none if it would pass
+// 64 bits.
+fn read_digits(text: [u8]) -> u64? {
+  var number: u64 = 0
+  for byte in text {
+    if byte.is_digit() { number = try u64.of(i128(number) * 10 + (byte - '0')) }
+  }
+
+  number
+}
+
 // Writes any number that fits, in any format and field.
 fn Format.write_by_groups(self, edit field: [u8], number: u64, width: Size) {
   require width <= field.size
