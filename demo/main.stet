@@ -2,6 +2,7 @@
 // serials for each one that it prints.
 import cli
 import numbering { BookSize, Books, Field, Format, Groups, Job, Order }
+import system { Stdout }
 
 // Prints raffle tickets, on a roll or on sheets.
 data Run {
@@ -9,14 +10,16 @@ data Run {
   count: u64 = 3,        // how many tickets to print
   up: Up?,               // print sheets of this many tickets
   book: BookSize?,       // number the sheets to be cut and stacked, in books of this many
+  void: cli.AnyText?,    // print this word on the sheets' spare tickets
 }
   where up is not none or book is none, "--book needs --up",
+    up is not none or void is none, "--void needs --up",
     up is not none or count == 0 or count - 1 <= u64.max_value() - first,
     "the serials would run past 64 bits"
 
 type Up = Int where 1 <= it <= 64
 
-Run is cli.Cli
+Run is cli.Cli { void as "--void WORD" }
 
 // The stub's serial goes in place of the S's, and the ticket's in place of the T's.
 const blank_ticket = """
@@ -67,7 +70,8 @@ fn fields_at(position: Size) -> List<Field> {
 fn print_sheets(run: Run, up: Up) -> u8 {
   var buffer = List.filled(up, blank_ticket).join("\n").into_bytes()
   order: Order = if run.book is some(size) { :cut_and_stack(Books { size }) } else { :across }
-  job = Job(run.first, run.count, buffer.size, order, List.filled_by(up, fields_at)) catch e {
+  word = system.raw_name_bytes(run.void?.text() else "")  // It needn't be UTF-8.
+  job = Job(run.first, run.count, buffer.size, order, List.filled_by(up, fields_at), word) catch e {
     Log.line("the job was refused: {e}")
     return 1
   }
@@ -75,7 +79,8 @@ fn print_sheets(run: Run, up: Up) -> u8 {
   for sheet in 0..job.sheet_count() {
     job.stamp(sheet, edit buffer)
     if sheet > 0 { Console.print("") }
-    Console.print(buffer.utf8() else panic("a sheet is all ASCII"))
+    Stdout.write(buffer)
+    Stdout.write("\n")
   }
 
   0

@@ -24,10 +24,11 @@ test "the press stops at a serial that won't fit"
 
 data Outcome { code: u8, printed: Text = "", logged: List<Text> = [] }
 
-fn run_demo(arguments: Str) -> Outcome {
+fn run_demo(arguments: Str, void: Str? = none) -> Outcome {
   var stdout = FakeStdout.new(), log = FakeLog.new()
-  env = FakeEnv { arguments: arguments.words().map(word => copy word) }
-  code = with Env = take env, Log = edit log, Console = edit stdout { main() }
+  var env = FakeEnv { arguments: arguments.words().map(word => copy word) }
+  if void is some(word) { env.arguments.append(["--void", word]) }
+  code = with Env = take env, Log = edit log, Stdout, Console = edit stdout { main() }
   Outcome { code, printed: stdout.out.utf8_lossy(), logged: log.lines }
 }
 
@@ -87,5 +88,53 @@ test "a bad command line prints no ticket" {
     each("--up 0", "--up 65", "--book 5", "--up 2 --book 0", "--first 18446744073709551615")
   )
 
+  expect outcome.code == 2 and outcome.printed == ""
+}
+
+test "a spare ticket shows the word" {
+  spare = """
+    .--------------------.----------------------------------.
+    | STUB               :   * *  HARVEST FAIR RAFFLE  * *  |
+    | Name _____________ :      Keep this half to claim     |
+    | No. VOID           :       No. ************VOID       |
+    '--------------------'----------------------------------'
+
+    """
+
+  one_and_two = run_demo("--first 1 --count 2").printed
+  three = run_demo("--first 3 --count 1").printed
+  expect run_demo("--first 1 --count 3 --up 2 --void VOID")
+    == Outcome { code: 0, printed: "{one_and_two}\n{three}{spare}" }
+}
+
+test "the word may be empty, begin with a dash or be outside ASCII" {
+  job = "--first 1 --count 3 --up 2"
+  expect run_demo(job, void: "") == run_demo(job)
+  expect run_demo(job, void: "--X--").printed
+    .contains("No. --X--          :       No. ***********--X-- ")
+  expect run_demo(job, void: "ANNULÉ").printed
+    .contains("No. ANNULÉ        :       No. *********ANNULÉ ")
+}
+
+test "a word that isn't UTF-8 keeps its own bytes" {
+  word = system.decode_file_name(concat(["ANNUL", [0xc9]]))
+  outcome = run_demo("--first 1 --count 3 --up 2", void: word)
+  expect outcome.printed.contains("No. ANNUL\u{fffd}         :       No. **********ANNUL\u{fffd} ")
+}
+
+test "a word that's too long, or that looks like a serial, prints no ticket" {
+  job = "--first 1 --count 3 --up 2"
+  refused = "the job was refused: position 1"
+  expect run_demo(job, void: "NOT FOR THE DRAW") == Outcome {
+    code: 1,
+    logged: ["{refused}, field 0: the word needs 16 bytes, and its field has 14"],
+  }
+
+  expect run_demo(job, void: "2")
+    == Outcome { code: 1, logged: ["{refused}, field 1: the word would look like serial 2"] }
+}
+
+test "a word needs sheets, even if it's empty" {
+  outcome = run_demo("", void: each("VOID", ""))
   expect outcome.code == 2 and outcome.printed == ""
 }
