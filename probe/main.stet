@@ -29,7 +29,8 @@ fn any_job(format: Format) -> Job {
   books = Books { size: max(any_number(), 1) }
   order: Order = if Random.below(2) == 0 { :across } else { :cut_and_stack(books) }
   fields = List.filled(any_size(), Field { offset: any_size(), size: any_size(), format })
-  Job(any_number(), any_number(), any_size(), order, List.filled(any_size(), fields))
+  word = List.filled(any_size(), u8(any_mark()))
+  Job(any_number(), any_number(), any_size(), order, List.filled(any_size(), fields), word)
 }
 
 fn main() {

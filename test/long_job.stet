@@ -1,5 +1,6 @@
 // Stamps whole jobs backwards and reads each sheet back, as an auditor would. Every serial has to
-// turn up exactly once, on both a stub and its ticket, and where `find` says that it is.
+// turn up exactly once, on both a stub and its ticket, and where `find` says that it is. Every
+// other position has to show the word.
 import numbering { Books, Field, Format, Groups, Job, Order, Place }
 
 const count = 1_000_003
@@ -28,8 +29,9 @@ fn read_back(field: [u8]) -> u64? {
   number
 }
 
-fn audit(first: u64, order: Order, up: Size) {
-  job = Job(first, count, up * pitch, order, List.filled_by(up, fields_at))
+fn audit(first: u64, order: Order, up: Size, word: Str = "") {
+  job = Job(first, count, up * pitch, order, List.filled_by(up, fields_at), word)
+  spare = "{word.pad_start(stub_size)}#{word.pad_end(ticket_size, '*')}#"
   var buffer = List.filled(up * pitch, u8('#')), seen = List.filled(count, false)
   for sheet in reverse 0..job.sheet_count() {
     job.stamp(sheet, edit buffer)
@@ -40,6 +42,7 @@ fn audit(first: u64, order: Order, up: Size) {
         panic("sheet {sheet} has {bytes.utf8_lossy()}")
       }
 
+      if stub is none and bytes != spare.bytes { panic("a spare has {bytes.utf8_lossy()}") }
       serial = stub else continue
       if serial < first or serial - first >= count { panic("{serial} isn't in the job") }
       if replace(edit seen[serial - first], true) { panic("{serial} was printed twice") }
@@ -52,8 +55,8 @@ fn audit(first: u64, order: Order, up: Size) {
 
 fn main() {
   audit(0, :across, 7)
-  audit(999_999_500_000, :cut_and_stack(Books { size: 25 }), 64)
+  audit(999_999_500_000, :cut_and_stack(Books { size: 25 }), 64, "VOID")
 
   // This job ends on the largest value, and has too many fields to compare every pair.
-  audit(u64.max_value() - (count - 1), :cut_and_stack(Books {}), 100_000)
+  audit(u64.max_value() - (count - 1), :cut_and_stack(Books {}), 100_000, "NOT VALID FOR A DRAW")
 }
