@@ -69,7 +69,8 @@ pub type Job { plan: Plan, sheet_size: Size, positions: List<List<Field>>, word:
   claim are_inside(@positions, @sheet_size),
     are_apart(@positions),
     are_wide_enough(@positions, @plan),
-    have_room(@positions, @plan, @word)
+    have_room(@positions, @plan, @word),
+    show_no_serial(@positions, @plan, @word)
 
 // Each of `positions` is one ticket on a sheet, and lists the fields that show its serial. Where
 // a position is blank, they show `word`, such as "VOID", which is in the press's character set.
@@ -103,6 +104,14 @@ pub fn Job.new(
       and planned is some(plan)
       and are_wide_enough(given, plan)
       and is_first_without_room(given, plan, word, id, sizes)
+  }
+
+  claim if fails :word_is_serial(id, serial) {
+    is_apart
+      and planned is some(plan)
+      and are_wide_enough(given, plan)
+      and have_room(given, plan, word)
+      and is_first_lookalike(given, plan, word, id, serial)
   }
 
   claim if succeeds {
@@ -287,6 +296,13 @@ fn find_no_room(positions: [List<Field>], plan: Plan, word: [u8]) -> (FieldId, T
 // Returns the first field where the word would pass for a serial, in the job or not. A spare could
 // then be sold, and its holder could claim someone else's prize.
 fn find_lookalike(positions: [List<Field>], plan: Plan, word: [u8]) -> (FieldId, u64)? {
+  proved require have_room(positions, plan, word)
+  claim if result is some((id, serial)) {
+    is_first_lookalike(positions, plan, word, id, serial)
+  } else {
+    show_no_serial(positions, plan, word)
+  }
+
   for p, fields in positions {
     if not plan.is_ever_blank(p) { continue }
     for f, field in fields {
@@ -421,4 +437,52 @@ spec fn is_first_without_room(
     and sizes.needed > sizes.available
     and have_room(positions[..id.position], plan, word)
     and every f in 0..id.field { word.size <= fields[f].size }
+}
+
+spec fn Field.shows_no_serial(self, word: [u8]) -> Bool {
+  every number: u64 { not @format.passes_for(word, @size, number) }
+}
+
+// Whether the word differs from every number, in each field that would show it.
+spec fn show_no_serial(positions: [List<Field>], plan: Plan, word: [u8]) -> Bool {
+  every p, fields in positions {
+    every field in fields { not plan.is_ever_blank(p) or field.shows_no_serial(word) }
+  }
+}
+
+spec fn is_first_lookalike(
+  positions: [List<Field>],
+  plan: Plan,
+  word: [u8],
+  id: FieldId,
+  serial: u64,
+) -> Bool {
+  if not has_field(positions, id) { return false }
+  fields = positions[id.position]
+  plan.is_ever_blank(id.position)
+    and fields[id.field].format.passes_for(word, fields[id.field].size, serial)
+    and show_no_serial(positions[..id.position], plan, word)
+    and every f in 0..id.field { fields[f].shows_no_serial(word) }
+}
+
+// A spare must never be taken for a good ticket. On a stamped sheet, none of its fields has the
+// bytes that a write would give any number.
+pub proof fn no_spare_looks_numbered(job: Job, sheet: u64, buffer: [u8], id: FieldId, number: u64) {
+  require sheet < job.plan.sheet_count, job.is_stamped(sheet, buffer, job.positions.size, 0)
+  require has_field(job.positions, id), job.plan.serial_at(sheet, id.position) is none
+
+  spec field = job.positions[id.position][id.field]
+  claim not (field.fits(number) and field.shows(buffer, number, []))
+}
+
+// A word that's cut short could say something else. On a stamped sheet, each field of a spare has
+// all of it, in one piece.
+pub proof fn no_word_is_cut_short(job: Job, sheet: u64, buffer: [u8], id: FieldId) {
+  require sheet < job.plan.sheet_count, job.is_stamped(sheet, buffer, job.positions.size, 0)
+  require has_field(job.positions, id), job.plan.serial_at(sheet, id.position) is none
+
+  spec field = job.positions[id.position][id.field]
+  claim any at in field.offset..=field.end() - job.word.size {
+    buffer[at..at + job.word.size] == job.word
+  }
 }
