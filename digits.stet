@@ -74,7 +74,7 @@ pub inline fn write(edit run: [u8], number: u64) -> u64 {
 
     // The two pairs are the next four digits that division by ten would give.
     prove run[end - 1] == '0' + rest % 10
-    prove run[end - 2] == '0' + rest / 10 % 10
+    prove run[end - 2] == '0' + rest / 10 % 10  // This isn't needed, but completes the pair.
     prove run[end - 3] == '0' + rest / 100 % 10
     prove run[end - 4] == '0' + rest / 1000 % 10  // This isn't needed, but completes the four.
     rest = above

@@ -172,7 +172,6 @@ fn read_digits(text: [u8]) -> u64? {
   for i, byte in text {
     invariant number == digits_value(text, i)
 
-    proof value_only_grows(text, i + 1, text.size)
     if byte.is_digit() { number = try u64.of(i128(number) * 10 + (byte - '0')) }
   }
 
@@ -392,7 +391,7 @@ pub proof fn no_two_tickets_match(format: Format, a: u64, b: u64, size: Size) {
 
   // Where the wider text ends, it has a digit.
   text_ends_in_digits(format, a)
-  text_ends_in_digits(format, b)
+  text_ends_in_digits(format, b)  // Either may be the wider.
 
   // A digit can't be the fill, so the two fields differ there.
   prove 0 <= at < size, format.field_byte(a, size, at) != format.field_byte(b, size, at)

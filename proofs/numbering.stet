@@ -13,14 +13,6 @@ spec fn digits_value(text: [u8], size: Int) -> Int {
   if '0' <= text[size - 1] <= '9' { before * 10 + (text[size - 1] - '0') } else { before }
 }
 
-proof fn value_only_grows(text: [u8], fewer: Int, size: Int) {
-  require 0 <= fewer <= size <= text.size
-  claim digits_value(text, fewer) <= digits_value(text, size)
-  decreases size
-
-  if fewer < size { value_only_grows(text, fewer, size - 1) }
-}
-
 // How many of the last `size` bytes of a number's text are digits.
 spec fn digits_among(size: Int, groups: Groups?) -> Int {
   require size >= 0
@@ -57,7 +49,6 @@ proof fn reads_back(format: Format, word: [u8], number: u64, size: Int) {
   } else {
     reads_back(format, word, number, size - 1)
     next_byte(number, format.groups, to_come)
-    prove word[size - 1] == format.blank_byte(word, word.size, size - 1)
     prove word[size - 1] == format.field_byte(number, word.size, size - 1)
   }
 }
@@ -68,29 +59,8 @@ proof fn size_makes_no_difference(format: Format, word: [u8], size: Int, number:
   claim format.passes_for(word, size, number) == format.passes_for(word, word.size, number)
 
   spec width = format.width(number)
-  spec shift = if format.align == :left { 0 } else { size - word.size }
-  spec far_end = if format.align == :left { width - 1 } else { size - width }
   text_ends_in_digits(format, number)
-  if format.passes_for(word, size, number) {
-    prove format.blank_byte(word, size, far_end) == format.field_byte(number, size, far_end)
-    prove width <= word.size
-    prove every i in 0..word.size {
-      format.blank_byte(word, word.size, i) == format.field_byte(number, word.size, i)
-    } by {
-      prove format.blank_byte(word, size, i + shift) == format.field_byte(number, size, i + shift)
-    }
-  }
-
-  if format.passes_for(word, word.size, number) {
-    prove every i in 0..size {
-      format.blank_byte(word, size, i) == format.field_byte(number, size, i)
-    } by {
-      if 0 <= i - shift < word.size {
-        prove format.blank_byte(word, word.size, i - shift)
-          == format.field_byte(number, word.size, i - shift)
-      }
-    }
-  }
+  if format.passes_for(word, size, number) { prove width <= word.size }
 }
 
 // So only one number has to be tried, and only in a field of the word's own size.
