@@ -57,6 +57,7 @@ fn main() {
     sheet_size: buffer.size,
     order: :cut_and_stack(Books { size: 2 }),
     positions: positions,
+    word: "VOID",  // for the spare tickets
   )
 
   for sheet in 0..job.sheet_count() {
@@ -72,15 +73,15 @@ fn main() {
 
     [0997.:***997] [1001.:*1,001]
     [0998.:***998] [1002.:*1,002]
-    [0999.:***999] [.....:******]
-    [1000.:*1,000] [.....:******]
+    [0999.:***999] [VOID.:**VOID]
+    [1000.:*1,000] [VOID.:**VOID]
     1002 is on sheet 1, at position 1
 
 Stamping 100 million tickets with their stubs, eight to a sheet, takes about 2 to 3 s (see Speed).
 
 | Call | What it does |
 |-|-|
-| `Job(first, count, sheet_size, order, positions)` | Checks a job, or fails with a `BadJob`. |
+| `Job(first, count, sheet_size, order, positions, word)` | Checks a job, or fails with a `BadJob`. The `word` can be left out. |
 | `job.sheet_count()` | Returns how many sheets it has. A count of 0 gives none. |
 | `job.stamp(sheet, edit buffer)` | Sets every field of that sheet. Sheets can be stamped in any order, and again. It fails with a `BadStamp`, which is `:no_such_sheet`, or else `:wrong_size` for a buffer that isn't the sheet's size. Then the buffer still has the last sheet, so don't print it. |
 | `job.find(serial)` | Returns the serial's `Place { sheet, position }`, or none if it isn't in the job. |
@@ -92,7 +93,7 @@ Sheets, positions and fields count from 0. With P positions:
 | `:across` | first + s × P + p | count ÷ P, rounded up |
 | `:cut_and_stack(Books { size: B })` | first + p × D + s, where D is the smallest multiple of B for which D × P ≥ count. `Books {}` makes B 1. | D, or count if that's fewer |
 
-A position whose serial would be past the job's last is blank, and its fields are set wholly to their fill.
+A position whose serial would be past the job's last is blank. Each of its fields shows the job's `word`, at the end where its numbers go, with its fill in the rest. The word is any text or bytes in the press's character set, and gets no leading zeros or separators. With no word, or an empty one, a blank is all fill. A position that's never blank needs no room for the word.
 
 A `BadJob` is the first of these that applies. Each `id` is a `FieldId { position, field }`.
 
@@ -103,6 +104,8 @@ A `BadJob` is the first of these that applies. Each `id` is a `FieldId { positio
 | `:outside_sheet(id)` | That's the first field that reaches outside the sheet. |
 | `:shared_byte(id, id)` | Those two fields share a byte. |
 | `:too_narrow(id, TooNarrow { needed, available })` | That's the first field that's too narrow for the largest serial that it would get. |
+| `:word_too_long(id, TooLong { needed, available })` | That's the first field that would show the word, and has too few bytes for it. |
+| `:word_is_serial(id, serial)` | That's the first field that would show the word exactly as it shows that number, so a spare would pass for a good ticket. Only a word with a digit, such as `2`, can do that. |
 
 ## The demo
 demo/main.stet is a small press, which stamps each serial on a ticket and its stub.
@@ -115,9 +118,9 @@ demo/main.stet is a small press, which stamps each serial on a ticket and its st
     | No. 0100-0000      :       No. *******1,000,000       |
     '--------------------'----------------------------------'
 
-With `--up N` it prints a job's sheets, each as 1 to 64 tickets one under another. The order is across, or cut-and-stack if you add `--book B`. A job that won't fit prints no ticket, says why, and exits with 1.
+With `--up N` it prints a job's sheets, each as 1 to 64 tickets one under another. The order is across, or cut-and-stack if you add `--book B`. `--void WORD` prints a word on the spare tickets. A refused job prints no ticket, says why, and exits with 1.
 
-    tmp/demo --first 1 --count 3 --up 2 --book 1
+    tmp/demo --first 1 --count 3 --up 2 --book 1 --void VOID
 
 ## Speed
 bench/press_run.stet writes 500 million consecutive serials, each on a stub and a ticket, and then 50 million reprints of any length. On one core of a shared Xeon, the rolls took 3.5 s and the reprints 0.7 s, in the 444 KB that an empty program takes. bench/main.stet times other jobs, one format at a time.
@@ -135,7 +138,7 @@ A write takes the first of these ways that applies. They all give the same bytes
 
 Each call of `write` is inlined, so if a program writes serials in many places, have them share a function. A `Format` is about 800 bytes and takes about 50 ns to make.
 
-bench/sheet_run.stet stamps a job of 100 million tickets, each with a stub. Both orders take about the same time.
+bench/sheet_run.stet stamps a job of 100 million tickets, each with a stub. Both orders take about the same time, with or without a `--word`.
 
     stet build bench/sheet_run.stet -o tmp/sheet_run && tmp/sheet_run --up 8
 
@@ -162,7 +165,8 @@ For every job:
 - It has as many sheets as its order says, and none of them is wholly blank.
 - Each of its serials is at exactly one position of one sheet, and no other serial appears. `find` gives that place, and none for any other number.
 - No book is split between stacks: within a book, each serial is at the same position as the one before, on the next sheet.
-- After a stamp, every field has the bytes that a single write gives its position's serial, or is all fill if the position is blank, whatever the buffer held.
+- After a stamp, every field has the bytes that a single write gives its position's serial, whatever the buffer held. If the position is blank, it has the whole word at its format's end, and fill in the rest.
+- No field of a blank position ever has the bytes that a write would give a number there. A word that only resembles one, such as `1000` for `1,000`, isn't caught.
 - A stamp changes nothing outside the fields. It's refused exactly when the job has no such sheet or the buffer is the wrong size, and then no byte changes.
 - A stamp always ends. Making, stamping and finding can't panic, though making can run out of memory.
 
@@ -174,12 +178,12 @@ To check that stamping can't panic in your own build, put `claim never panics` o
 
 A write can't touch anything outside the field, since that slice is all that it's given.
 
-The proofs are about the source, so they trust the compiler to build it faithfully. "The right byte" means `field_byte`, near the end of numbering.stet, and a position's serial is `due_at` in orders.stet. The lemmas are in proofs/, and you needn't read those to judge the claims.
+The proofs are about the source, so they trust the compiler to build it faithfully. "The right byte" means `field_byte`, or `blank_byte` for a blank, near the end of numbering.stet, and a position's serial is `due_at` in orders.stet. The lemmas are in proofs/, and you needn't read those to judge the claims.
 
 ## What's only tested
 - **That `field_byte` describes the layout that you'd expect.** The tests compare whole buffers with a plain version (plain.tests) for zero, the largest value, both sides of every power of ten and of two, every length of number in fields of up to 35 bytes, and generated cases.
-- **That `due_at` describes the orders that you'd expect.** The tests compare small jobs, and their whole sheets, with a plain version that deals the serials out one at a time.
-- **The machine code.** test/long_roll.stet compares 30 million serials with an odometer. test/reprints.stet compares a million random writes with repeated division, with any fill, separator and size of group, and checks the buffer around each field. test/long_job.stet reads three jobs of a million tickets back from their sheets. test/optimized.sh runs all three scripts in an optimized build, which is the only kind that has vector instructions. On x86-64 a build has a second copy of its code for processors without AVX2, and test/older_processor.py runs them on that copy, given Linux and objdump. No check runs a build for another kind of machine.
+- **That `due_at` and `blank_byte` describe the orders and the blanks that you'd expect.** The tests compare small jobs, and their whole sheets, with a plain version that deals the serials out one at a time.
+- **The machine code.** test/long_roll.stet compares 30 million serials with an odometer. test/reprints.stet compares a million random writes with repeated division, with any fill, separator and size of group, and checks the buffer around each field. test/long_job.stet reads three jobs of a million tickets back from their sheets, with their spares. test/optimized.sh runs all three scripts in an optimized build, which is the only kind that has vector instructions. On x86-64 a build has a second copy of its code for processors without AVX2, and test/older_processor.py runs them on that copy, given Linux and objdump. No check runs a build for another kind of machine.
 - **That `write`, `width` and `stamp` never divide.** test/no_division.py follows their calls in the machine code of probe/main.stet, in each processor's copy, and fails if an instruction or the source line behind it divides. It's skipped on a machine that isn't x86-64 or has no objdump. `Format(…)` does divide, to count separators in advance, and so do `Job(…)` and `find`.
 - **That a larger count doesn't slow `Job(…)` or `find`.** A test makes and searches a job of the largest count.
 - The refusals' messages, and the demo.
