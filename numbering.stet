@@ -224,6 +224,12 @@ inline fn pad(edit gap: [u8], mark: u8) {
       gap.store_le64(0, marks)
       gap.store_le64(gap.size - 8, marks)
     }
+    17..=32 => {
+      gap.store_le64(0, marks)
+      gap.store_le64(8, marks)
+      gap.store_le64(gap.size - 16, marks)
+      gap.store_le64(gap.size - 8, marks)
+    }
     else => gap.fill(mark)
   }
 }
