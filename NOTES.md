@@ -22,10 +22,8 @@
 - Sizes count bytes, so a fill or a separator is one byte in the press's own character set.
 - A job's "first" bad field is the one in the lowest position, and then the lowest field, wherever it is on the sheet.
 - A position that's blank on every sheet gets no serial, so its fields are never too narrow, even with no bytes.
-- A position that's blank on any sheet needs room for the word in each of its fields, and one that's never blank needs none.
-- A word that's too long is refused after the five reasons that don't involve it, and one that looks like a serial after that.
-- The word is any bytes, and its size counts bytes. It goes at the end of the field that numbers go to, with no leading zeros or separators. An empty word is the same as none.
 - A field of no bytes shares none, even in the middle of another. It's outside the sheet if its offset is more than the sheet's size.
 - In the demo, `--up` outside 1 to 64, `--book 0`, and `--book` or `--void` without `--up` are bad command lines, which exit with 2.
+- The demo's word is the argument after `--void`, byte for byte, even if it begins with a dash.
 - With `--up`, the demo exits with 1 for any refused job, even one that would run past 64 bits.
 - Without `--up`, the demo stops with exit code 1 at the first serial that won't fit (13 digits), without printing that ticket. It refuses at the start a roll that would run past 64 bits, and exits with 2.
