@@ -156,21 +156,23 @@ For every number, format and field, and whichever of the three ways a write take
 - Every byte of the field is the right one: the digit that repeated division by ten gives, a leading zero, a separator or the fill. Nothing of the last ticket shows through.
 - A number is refused exactly when its digits, zeros and separators need more bytes than the field has, and then no byte changes. `width` gives that size, and the `TooNarrow` holds it and the field's.
 - No digit is cut off, and a number's text begins and ends with a digit.
-- In one format and size of field, two different numbers never look the same.
+- In one format and size of field, two different numbers never get the same bytes.
 - A write always ends, and can't panic.
-- A write never takes a later way than the table above gives it.
+- A write never falls back to a slower way than the table under Speed gives it.
 
 For every job:
-- It's refused exactly when one of the reasons above applies, and with the first of them. The fields and sizes that the refusal gives are the right ones.
+- It's refused exactly when one of the `BadJob` reasons applies, and with the first of them. The fields and sizes that the refusal gives are the right ones.
 - It has as many sheets as its order says, and none of them is wholly blank.
-- Each of its serials is at exactly one position of one sheet, and no other serial appears. `find` gives that place, and none for any other number.
-- No book is split between stacks: within a book, each serial is at the same position as the one before, on the next sheet.
+- Each of its serials is at exactly one position of one sheet, and no position gets any other serial. `find` gives that place, and none for any other number.
+- No book is split between stacks: within a book, each serial is at the same position as the one before, on the next sheet. Books are counted from the job's first serial.
 - After a stamp, every field has the bytes that a single write gives its position's serial, whatever the buffer held. If the position is blank, it has the whole word at its format's end, and fill in the rest.
-- No field of a blank position ever has the bytes that a write would give a number there. A word that only resembles one, such as `1000` for `1,000`, isn't caught.
+- No field of a blank position shows a number in that field's own format. But a word with digits can still pass for a serial. `1000` is printed where tickets show `1,000`. And if only the other positions have leading zeros, `0002` makes a spare an exact copy of ticket 2.
 - A stamp changes nothing outside the fields. It's refused exactly when the job has no such sheet or the buffer is the wrong size, and then no byte changes.
 - A stamp always ends. Making, stamping and finding can't panic, though making can run out of memory.
 
-The quick way of making digits (`last_pair`, `last_four` and `last_eight` in digits.stet) is proved right for numbers of up to twelve digits. Other modules can't read its answer without proving that their number is that short.
+A setting that's out of range, such as a book size of 0, a negative offset or a digit as the fill, panics in your own code, before this package can refuse it. So check settings from outside with `BookSize.of`, `Size.of`, `GroupSize.of` and `Mark.of`, which return none for a bad one.
+
+Inside the package, the quick way of making digits (`last_pair`, `last_four` and `last_eight` in digits.stet) is proved right for numbers of up to twelve digits. Other modules have to prove that their number is that short before they can read its answer.
 
 The compiler checks that a write or a stamp never allocates in this package's native build. To check your own build too, put `claim never allocates` on the function that calls it. In JavaScript the bytes are the same, but a write makes garbage and is about 50 to 100 times slower.
 
