@@ -18,3 +18,18 @@ Each is what README.md or NOTES.md allows, so none is counted as a bug.
 ### Also noticed
 - A book size of 0, a negative offset or a digit as the fill, if it's given at run time, panics in the caller's code before any refusal. `BookSize.of`, `Size.of` and `Mark.of` catch them.
 - If its output is a full disk, the demo says so and exits with 101, but doesn't stop early: a job of ten billion tickets was still running after 20 s.
+
+## 2027-01-06, at 22c5cca
+No bug was found. This review looked where the one above didn't.
+
+### What was tried
+- **Settings that the compiler can fold.** Ten generated callers had 1,440 constant formats, in fields of a constant 0 to 35 bytes, and 100 jobs that were made as constants. All 87,000 buffers agreed with a model in Python, in a plain build, with `--no-avx512`, with `--min` and in Wasm. So did a release of one caller. `stet release` passes on the package too.
+- **The edges of memory.** A C program, through a small exported wrapper, made 1.6 million writes and stamped 9,940 spares in buffers that touched an unreadable page at one end or the other. None faulted, and every byte was right. A field of over 4 GiB got its number and its word at either end.
+- **Sharing.** A million adjacent sheets that were stamped by `parallel.parts` from one job matched those stamped in turn. Changing the caller's word and positions after making the job changed nothing.
+- **Awkward layouts.** With 300,000 fields whose offsets were reversed, shuffled, far apart, clustered or all tied, making the job took about 0.1 s at most. A single shared byte among them was found.
+- **Before and after the word (a9e3f11).** The demo's output and exit code were the same for 120 jobs without a word. Stamping was no slower, at 1, 8 and 64 tickets to a sheet.
+- **The demo** printed the same bytes to a terminal, a pipe and a file. It refuses serials such as `0x10`, `1,000` and `1e3`, and words that spell a serial with its fill, such as `***2`.
+
+### A gap for the owner to decide
+NOTES.md allows this, since the word is taken byte for byte, so it isn't counted as a bug. The three gaps above are still open.
+1. **A word can hold a control byte that breaks the sheet's layout.** The demo with `--first 1 --count 1 --up 2 --void $'VOID\n'` is accepted, and its spare ticket has seven lines in place of five. A word that's read from a file could easily keep its newline, and on a press that obeys it, whatever follows on the sheet would miss the cuts. Only the caller knows the press's character set, so should the demo refuse such a word, and README.md warn other callers?
