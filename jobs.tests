@@ -225,6 +225,16 @@ test "the word follows the largest serial, and is checked at once" {
   expect Job(1, largest, 40, books_of(10), two, "X".repeat(21)) fails too_long(1, 0, 21, 20)
 }
 
+// Only the first position has leading zeros.
+fn from_two(word: [u8], count: u64 = 1) -> Job {
+  padded = Field { offset: 0, size: 8, format: Format(min_digits: 4) }
+  Job(2, count, 16, :across, [[padded], [at(8, 8)]], word)
+}
+
+test "a word that could pass for a serial is refused" {
+  expect from_two(each("0002", "2", "2 ", "02", "No. 2", "1O00")) fails _
+}
+
 fn like_serial(position: Size, field: Size, serial: u64) -> BadJob {
   :word_is_serial(FieldId { position, field }, serial)
 }
