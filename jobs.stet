@@ -465,6 +465,16 @@ spec fn is_first_lookalike(
     and every f in 0..id.field { fields[f].shows_no_serial(word) }
 }
 
+// Two people must never be able to claim one prize. On a stamped sheet, no field of a spare has a
+// digit, so it can't be read as a serial in any format.
+pub proof fn no_spare_shows_a_digit(job: Job, sheet: u64, buffer: [u8], id: FieldId) {
+  require sheet < job.plan.sheet_count, job.is_stamped(sheet, buffer, job.positions.size, 0)
+  require has_field(job.positions, id), job.plan.serial_at(sheet, id.position) is none
+
+  spec field = job.positions[id.position][id.field]
+  claim every i in field.offset..field.end() { not ('0' <= buffer[i] <= '9') }
+}
+
 // A spare must never be taken for a good ticket. On a stamped sheet, none of its fields has the
 // bytes that a write would give any number.
 pub proof fn no_spare_looks_numbered(job: Job, sheet: u64, buffer: [u8], id: FieldId, number: u64) {
