@@ -1,7 +1,7 @@
 # Notes
 
 ## Open questions
-- May a job's word be a number? A word such as `2` would make a spare ticket a copy of ticket 2, against rule 6. So a job is refused if a field would show its word exactly as it shows some serial, in the job or not. Any other word is printed, even `1000` where the serial is `1,000`. Should one that only resembles a serial be refused too?
+None.
 
 ## Rules that must always hold
 1. A ticket shows the number that it was given. The text is what repeated division by ten would give, for zero, for the largest value and on either side of every power of ten.
@@ -9,7 +9,7 @@
 3. A number that won't fit is refused before any byte changes. It's never cut short, and one that fits is never refused.
 4. Nothing of the last ticket shows through: a write sets every byte of its field.
 5. Formatting keeps up with the rollers. In a native build, writing and stamping never allocate or divide, and tens of millions of tickets take seconds. Presses run native x86-64 builds, and speed is measured by hand.
-6. Over a job's sheets, each of its serials is at exactly one position, in all of that position's fields, and no other serial appears, not even as a blank position's word.
+6. Over a job's sheets, each of its serials is at exactly one position, in all of that position's fields, and no other serial appears. No field of a spare ticket ever shows a digit, whatever the word, the formats or the last sheet.
 7. Stamping sets every field, whatever was stamped before. A serial looks just as a single write gives it, and every field of a blank position shows all of the job's word, with its fill in the rest.
 8. Stamping touches nothing outside the fields, and a refusal changes no byte.
 9. A bad job is refused when it's made. After that, only a sheet that the job doesn't have, or else a buffer that isn't the sheet's size, is refused.

@@ -93,7 +93,7 @@ Sheets, positions and fields count from 0. With P positions:
 | `:across` | first + s × P + p | count ÷ P, rounded up |
 | `:cut_and_stack(Books { size: B })` | first + p × D + s, where D is the smallest multiple of B for which D × P ≥ count. `Books {}` makes B 1. | D, or count if that's fewer |
 
-A position whose serial would be past the job's last is blank. Each of its fields shows the job's `word`, at the end where its numbers go, with its fill in the rest. The word is any text or bytes in the press's character set, and gets no leading zeros or separators. With no word, or an empty one, a blank is all fill. A position that's never blank needs no room for the word.
+A position whose serial would be past the job's last is blank. Each of its fields shows the job's `word`, at the end where its numbers go, with its fill in the rest. The word is text or bytes in the press's character set, with no digit, and gets no leading zeros or separators. With no word, or an empty one, a blank is all fill. A position that's never blank needs no room for the word, and a job with no blank is never refused for its word.
 
 A `BadJob` is the first of these that applies. Each `id` is a `FieldId { position, field }`.
 
@@ -105,7 +105,7 @@ A `BadJob` is the first of these that applies. Each `id` is a `FieldId { positio
 | `:shared_byte(id, id)` | Those two fields share a byte. |
 | `:too_narrow(id, TooNarrow { needed, available })` | That's the first field that's too narrow for the largest serial that it would get. |
 | `:word_too_long(id, TooLong { needed, available })` | That's the first field that would show the word, and has too few bytes for it. |
-| `:word_is_serial(id, serial)` | That's the first field that would show the word exactly as it shows that number, so a spare would pass for a good ticket. Only a word with a digit, such as `2`, can do that. |
+| `:word_has_digit(id)` | That's the first field that would show the word, and the word has a digit, 0 to 9, so a spare could pass for a numbered ticket. Even `V01D` is refused. |
 
 ## The demo
 demo/main.stet is a small press, which stamps each serial on a ticket and its stub.
@@ -166,7 +166,7 @@ For every job:
 - Each of its serials is at exactly one position of one sheet, and no position gets any other serial. `find` gives that place, and none for any other number.
 - No book is split between stacks: within a book, each serial is at the same position as the one before, on the next sheet. Books are counted from the job's first serial.
 - After a stamp, every field has the bytes that a single write gives its position's serial, whatever the buffer held. If the position is blank, it has the whole word at its format's end, and fill in the rest.
-- No field of a blank position shows a number in that field's own format. But a word with digits can still pass for a serial. `1000` is printed where tickets show `1,000`. And if only the other positions have leading zeros, `0002` makes a spare an exact copy of ticket 2.
+- After a stamp, no field of a blank position has a digit, 0 to 9, whatever the word, the formats or the last sheet.
 - A stamp changes nothing outside the fields. It's refused exactly when the job has no such sheet or the buffer is the wrong size, and then no byte changes.
 - A stamp always ends. Making, stamping and finding can't panic, though making can run out of memory.
 

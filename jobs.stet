@@ -34,7 +34,7 @@ pub type BadJob =
   | shared_byte(FieldId, FieldId)
   | too_narrow(FieldId, TooNarrow)  // for the largest serial that this field would get
   | word_too_long(FieldId, TooLong)
-  | word_is_serial(FieldId, u64)  // this field would show the word just as it shows that serial
+  | word_has_digit(FieldId)  // the first field that would show the word
 
 pub BadJob is Shown {
   fn text(self) -> LogLine {
@@ -46,7 +46,7 @@ pub BadJob is Shown {
       :shared_byte(one, other) => "{one} shares a byte with {other}"
       :too_narrow(id, sizes) => "{id}: {sizes}"
       :word_too_long(id, sizes) => "{id}: {sizes}"
-      :word_is_serial(id, serial) => "{id}: the word would look like serial {serial}"
+      :word_has_digit(id) => "{id}: the word can't have a digit"
     }
   }
 }
@@ -70,10 +70,11 @@ pub type Job { plan: Plan, sheet_size: Size, positions: List<List<Field>>, word:
     are_apart(@positions),
     are_wide_enough(@positions, @plan),
     have_room(@positions, @plan, @word),
-    show_no_serial(@positions, @plan, @word)
+    not (has_digit(@word) and has_blank_before(@plan, @positions.size))
 
 // Each of `positions` is one ticket on a sheet, and lists the fields that show its serial. Where
 // a position is blank, they show `word`, such as "VOID", which is in the press's character set.
+// A word that would be shown can't have a digit, or a spare could pass for a numbered ticket.
 pub fn Job.new(
   first: u64,
   count: u64,
@@ -106,12 +107,13 @@ pub fn Job.new(
       and is_first_without_room(given, plan, word, id, sizes)
   }
 
-  claim if fails :word_is_serial(id, serial) {
+  claim if fails :word_has_digit(id) {
     is_apart
       and planned is some(plan)
       and are_wide_enough(given, plan)
       and have_room(given, plan, word)
-      and is_first_lookalike(given, plan, word, id, serial)
+      and has_digit(word)
+      and is_first_blank(given, plan, id)
   }
 
   claim if succeeds {
@@ -132,8 +134,8 @@ pub fn Job.new(
   if find_overlap(positions) is some((one, other)) { fail :shared_byte(one, other) }
   if find_narrow(positions, plan) is some((id, sizes)) { fail :too_narrow(id, sizes) }
   if find_no_room(positions, plan, word) is some((id, sizes)) { fail :word_too_long(id, sizes) }
-  if find_lookalike(positions, plan, word) is some((id, serial)) {
-    fail :word_is_serial(id, serial)
+  if word.any(byte => byte.is_digit()) and find_blank(plan) is some(position) {
+    fail :word_has_digit(FieldId { position, field: 0 })
   }
 
   Job { plan, sheet_size, positions, word }
@@ -293,23 +295,13 @@ fn find_no_room(positions: [List<Field>], plan: Plan, word: [u8]) -> (FieldId, T
   none
 }
 
-// Returns the first field where the word would pass for a serial, in the job or not. A spare could
-// then be sold, and its holder could claim someone else's prize.
-fn find_lookalike(positions: [List<Field>], plan: Plan, word: [u8]) -> (FieldId, u64)? {
-  proved require have_room(positions, plan, word)
-  claim if result is some((id, serial)) {
-    is_first_lookalike(positions, plan, word, id, serial)
-  } else {
-    show_no_serial(positions, plan, word)
-  }
+// Returns the first position that's blank on any sheet.
+fn find_blank(plan: Plan) -> Size? {
+  claim if result is some(p) { p < plan.position_count and plan.is_ever_blank(p) }
+  claim not has_blank_before(plan, result else plan.position_count)
 
-  for p, fields in positions {
-    if not plan.is_ever_blank(p) { continue }
-    for f, field in fields {
-      if field.format.lookalike(word) is some(serial) {
-        return (FieldId { position: p, field: f }, serial)
-      }
-    }
+  for p in 0..plan.position_count {
+    if plan.is_ever_blank(p) { return p }
   }
 
   none
@@ -439,30 +431,20 @@ spec fn is_first_without_room(
     and every f in 0..id.field { word.size <= fields[f].size }
 }
 
-spec fn Field.shows_no_serial(self, word: [u8]) -> Bool {
-  every number: u64 { not @format.passes_for(word, @size, number) }
+spec fn has_digit(word: [u8]) -> Bool {
+  any byte in word { '0' <= byte <= '9' }
 }
 
-// Whether the word differs from every number, in each field that would show it.
-spec fn show_no_serial(positions: [List<Field>], plan: Plan, word: [u8]) -> Bool {
-  every p, fields in positions {
-    every field in fields { not plan.is_ever_blank(p) or field.shows_no_serial(word) }
-  }
+// Whether a lower position than this one is blank on any sheet.
+spec fn has_blank_before(plan: Plan, position: Size) -> Bool {
+  any p in 0..position { plan.is_ever_blank(p) }
 }
 
-spec fn is_first_lookalike(
-  positions: [List<Field>],
-  plan: Plan,
-  word: [u8],
-  id: FieldId,
-  serial: u64,
-) -> Bool {
-  if not has_field(positions, id) { return false }
-  fields = positions[id.position]
-  plan.is_ever_blank(id.position)
-    and fields[id.field].format.passes_for(word, fields[id.field].size, serial)
-    and show_no_serial(positions[..id.position], plan, word)
-    and every f in 0..id.field { fields[f].shows_no_serial(word) }
+spec fn is_first_blank(positions: [List<Field>], plan: Plan, id: FieldId) -> Bool {
+  has_field(positions, id)
+    and plan.is_ever_blank(id.position)
+    and not has_blank_before(plan, id.position)
+    and id.field == 0
 }
 
 // Two people must never be able to claim one prize. On a stamped sheet, no field of a spare has a

@@ -231,37 +231,57 @@ fn from_two(word: [u8], count: u64 = 1) -> Job {
   Job(2, count, 16, :across, [[padded], [at(8, 8)]], word)
 }
 
+fn digit_at(position: Size) -> BadJob { :word_has_digit(FieldId { position, field: 0 }) }
+
 test "a word that could pass for a serial is refused" {
-  expect from_two(each("0002", "2", "2 ", "02", "No. 2", "1O00")) fails _
+  expect from_two(each("0002", "2", "2 ", "02", "No. 2", "1O00")) fails digit_at(1)
+  expect "{digit_at(1)}" == "position 1, field 0: the word can't have a digit"
 }
 
-fn like_serial(position: Size, field: Size, serial: u64) -> BadJob {
-  :word_is_serial(FieldId { position, field }, serial)
+test "a word can't copy a serial along with another position's fill" {
+  positions: List<List<Field>> = [
+    [Field { offset: 0, size: 4, format: Format(fill: 'X') }],
+    [at(4, 4)],
+  ]
+
+  expect Job(2, 1, 8, :across, positions, "XXX2") fails digit_at(1)
+  expect Job(2, 1, 8, :across, positions, "XXXX").stamped(0) == "XXX2XXXX"
 }
 
-test "a word that would make a spare look like a numbered ticket is refused" {
-  expect stubs_and_tickets(each("1000", "1000.")) fails like_serial(1, 0, 1000)
-  expect stubs_and_tickets("1,000") fails like_serial(1, 1, 1000)
-  expect stubs_and_tickets(each("999", "**999")) fails like_serial(1, 1, 999)
-  expect stubs_and_tickets("0000") fails like_serial(1, 0, 0)
-  expect "{like_serial(1, 0, 7)}" == "position 1, field 0: the word would look like serial 7"
+test "any other word with a digit is refused too" {
+  expect from_two(each("V01D", "VOID 9", "NO 7", "00")) fails digit_at(1)
 }
 
-test "any other word with digits is stamped as it stands" {
-  expect stubs_and_tickets("V01D").stamped(1) == "1000.#*1,000#V01D.#**V01D#"
-  expect stubs_and_tickets("NO 7").stamped(1) == "1000.#*1,000#NO 7.#**NO 7#"
-  expect stubs_and_tickets("00").stamped(1) == "1000.#*1,000#00...#****00#"
+test "a word's digits needn't fit in 64 bits" {
+  word = each("18446744073709551615", "18446744073709551616")
+  expect Job(1, 1, 40, :across, [[at(0, 20)], [at(20, 20)]], word) fails digit_at(1)
+}
+
+test "a word with no digit is stamped as it stands, even with a control byte" {
+  expect from_two("VOID").stamped(0) == "    0002    VOID"
+  expect from_two("/:").stamped(0) == "    0002      /:"
+  expect from_two("VOID\n").stamped(0) == "    0002   VOID\n"
+}
+
+test "a word may have a digit if there's no blank" {
+  expect from_two("0002", count: 2).stamped(0) == "    0002       3"
+  expect from_two("0002", count: 0).sheet_count() == 0
   expect stubs_and_tickets("1000", count: 4).stamped(1) == "1000.#*1,000#1002.#*1,002#"
 }
 
-test "a word is a serial only up to 64 bits, and its length is checked first" {
-  two: List<List<Field>> = [[at(0, 20)], [at(20, 20)]]
-  expect Job(1, 1, 40, :across, two, "18446744073709551615") fails like_serial(1, 0, largest)
-  expect Job(1, 1, 40, :across, two, "18446744073709551616").sheet_count() == 1
+test "the first field that would show a digit is named" {
+  three: List<List<Field>> = [[at(0, 4)], [at(4, 4)], [at(8, 4)]]
+  expect Job(1, 4, 12, :across, three, "A7") fails digit_at(1)
+  expect Job(1, 4, 12, books_of(1), three, "A7") fails digit_at(2)
+  expect stubs_and_tickets(each("1000", "1000.", "1,000", "999", "**999", "0000")) fails digit_at(1)
+}
+
+test "a word's length is checked before its digits" {
+  expect from_two("VOID 2027") fails too_long(1, 0, 9, 8)
   expect Job(1, 1, 9, :across, [[at(0, 4)], [at(4, 4), at(8, 1)]], "22") fails too_long(1, 1, 2, 1)
 }
 
-test "a short word is refused exactly when its field would match some number's" {
+test "a short word is refused exactly when its field would show a digit" {
   style = plain.Style {
     min_digits: each(0, 2),
     group_size: each(0, 1, 2),
@@ -272,12 +292,6 @@ test "a short word is refused exactly when its field would match some number's" 
 
   size = each(4, 6)
   blank = PlainField { id: FieldId { position: 1, field: 0 }, offset: 1, size, style }.real()
-
-  // These words have at most four digits, and none is above 1.
-  var numbers = Map<List<u8>, u64>()
-  for number in 0..=u64(1111) {
-    if plain.field(style, number, size) is some(bytes) { numbers[bytes] = number }
-  }
 
   var words: List<List<u8>> = [[]]
   for _ in 0..4 {
@@ -290,7 +304,7 @@ test "a short word is refused exactly when its field would match some number's" 
       shown = plain.filled_out(style, word, size) else panic("the word doesn't fit")
       var refused: BadJob? = none
       _ = Job(1, 1, 7, :across, [[at(0, 1)], [blank]], word) catch e { refused = e }
-      expect refused == numbers.get(shown).map(serial => like_serial(1, 0, serial))
+      expect refused == if plain.has_digit(shown) { digit_at(1) } else { none }
     }
   }
 }
@@ -356,12 +370,8 @@ fn plain_refusal(fields: [PlainField], sheets: [List<u64?>], word: [u8]) -> BadJ
     }
   }
 
-  serial = try word.filter(byte => byte.is_digit()).to_u64()
   for field in blanks {
-    if plain.field(field.style, serial, field.size)
-        == plain.filled_out(field.style, word, field.size) {
-      return :word_is_serial(field.id, serial)
-    }
+    if plain.has_digit(word) { return :word_has_digit(field.id) }
   }
 
   none
@@ -384,7 +394,7 @@ fn plain_sheet(fields: [PlainField], serials: [u64?], word: [u8]) -> List<u8> {
 
 test "jobs near each power of ten match the plain version, stamped backwards" (seed: u64) {
   var rng = random.new(seed)
-  kind_of_word = each("none", "any bytes", "a serial")
+  kind_of_word = each("none", "any bytes", "no digits", "a serial")
   for exponent in 1..20 {
     first = u64(10).pow(exponent) - u64(rng.below(11))
     (count, up, book_size) = (rng.below(20), 1 + rng.below(4), rng.below(5))
@@ -393,6 +403,7 @@ test "jobs near each power of ten match the plain version, stamped backwards" (s
     word: List<u8> = match kind_of_word {
       "none" => []
       "any bytes" => rng.bytes(1 + rng.below(exponent + 6))
+      "no digits" => rng.bytes(1 + rng.below(exponent + 6)).filter(byte => not byte.is_digit())
       else => plain.text(fields[rng.below(fields.size)].style, first)
     }
 

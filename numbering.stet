@@ -2,8 +2,6 @@
 
 pub module
 
-part proofs/numbering
-
 // No number, format or field may crash the press, here or in the modules below.
 must not panic
 
@@ -146,38 +144,6 @@ internal fn Format.write_blank(self, edit field: [u8], word: [u8]) {
   field[start..start + word.size].copy_from(word)
 }
 
-// Returns the number that a blank with this word couldn't be told from, if there is one. A field's
-// size makes no difference, since the rest of it is fill either way.
-internal fn Format.lookalike(self, word: [u8]) -> u64? {
-  claim every size: Size {
-    every number: u64 {
-      if size >= word.size { (result == number) == @passes_for(word, size, number) }
-    }
-  }
-
-  proof lookalikes_have_its_digits(self, word)
-  number = try read_digits(word)
-  var written = copy word
-  @write(edit written, number) catch _ { return none }
-  if written == word { number } else { none }
-}
-
-// Returns the number that a text's digits make, whatever is between them, or none if it would pass
-// 64 bits.
-fn read_digits(text: [u8]) -> u64? {
-  claim (result is none) == (digits_value(text, text.size) > u64.max_value())
-  claim if result is some(number) { number == digits_value(text, text.size) }
-
-  var number: u64 = 0
-  for i, byte in text {
-    invariant number == digits_value(text, i)
-
-    if byte.is_digit() { number = try u64.of(i128(number) * 10 + (byte - '0')) }
-  }
-
-  number
-}
-
 // Writes any number that fits, in any format and field.
 fn Format.write_by_groups(self, edit field: [u8], number: u64, width: Size) {
   require width <= field.size
@@ -286,13 +252,6 @@ internal spec fn Format.field_byte(self, number: u64, field_size: Int, index: In
 internal spec fn Format.blank_byte(self, word: [u8], field_size: Int, index: Int) -> Int {
   end = if @align == :left { word.size } else { field_size }
   if end - word.size <= index < end { word[word.size - (end - index)] } else { @fill }
-}
-
-// Whether a field of this size has the same bytes for a word as a write gives it for a number.
-internal spec fn Format.passes_for(self, word: [u8], field_size: Int, number: u64) -> Bool {
-  @width(number) <= field_size and every i in 0..field_size {
-    @blank_byte(word, field_size, i) == @field_byte(number, field_size, i)
-  }
 }
 
 // The byte of a number's text that has `after` bytes to its right.

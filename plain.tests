@@ -57,6 +57,8 @@ pub fn filled_out(style: Style, shown: [u8], size: Size) -> List<u8>? {
   bytes
 }
 
+pub fn has_digit(bytes: [u8]) -> Bool { "0123456789".bytes.any(digit => bytes.has(digit)) }
+
 // Each sheet's serials, with none for a blank. They're dealt out one at a time, as a clerk would,
 // and not worked out. A `book_size` of 0 means across.
 pub fn sheets(first: u64, count: Size, positions: Size, book_size: Size) -> List<List<u64?>> {

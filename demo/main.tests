@@ -122,7 +122,7 @@ test "a word that isn't UTF-8 keeps its own bytes" {
   expect outcome.printed.contains("No. ANNUL\u{fffd}         :       No. **********ANNUL\u{fffd} ")
 }
 
-test "a word that's too long, or that looks like a serial, prints no ticket" {
+test "a word that's too long, or that has a digit, prints no ticket" {
   job = "--first 1 --count 3 --up 2"
   refused = "the job was refused: position 1"
   expect run_demo(job, void: "NOT FOR THE DRAW") == Outcome {
@@ -131,7 +131,18 @@ test "a word that's too long, or that looks like a serial, prints no ticket" {
   }
 
   expect run_demo(job, void: "2")
-    == Outcome { code: 1, logged: ["{refused}, field 1: the word would look like serial 2"] }
+    == Outcome { code: 1, logged: ["{refused}, field 0: the word can't have a digit"] }
+}
+
+test "a word with a digit is refused only if there's a spare" {
+  expect run_demo("--first 999 --count 3 --up 2 --void 1000") == Outcome {
+    code: 1,
+    logged: ["the job was refused: position 1, field 0: the word can't have a digit"],
+  }
+
+  sheets = [999, 1001].map(first => run_demo("--first {first} --count 2").printed)
+  expect run_demo("--first 999 --count 4 --up 2 --void 1000")
+    == Outcome { code: 0, printed: sheets.join("\n") }
 }
 
 test "a word needs sheets, even if it's empty" {
