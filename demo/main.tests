@@ -145,6 +145,15 @@ test "a word with a digit is refused only if there's a spare" {
     == Outcome { code: 0, printed: sheets.join("\n") }
 }
 
+test "a word with a control byte is a bad command line, whatever the job" {
+  job = each("--first 1 --count 1", "--first 1 --count 2", "--count 0", "--first 999999999999")
+  word = each("VOID\n", "VOID\r", "VOID\t", "VOID\u{1f}", "VOID\u{7f}", "2\n")
+  expect run_demo("{job} --up 2", void: word) == Outcome {
+    code: 2,
+    logged: ["demo: --void can't have a control byte, such as a newline or a tab (see --help)"],
+  }
+}
+
 test "a word needs sheets, even if it's empty" {
   outcome = run_demo("", void: each("VOID", ""))
   expect outcome.code == 2 and outcome.printed == ""
