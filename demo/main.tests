@@ -154,6 +154,21 @@ test "a word with a control byte is a bad command line, whatever the job" {
   }
 }
 
+test "whatever byte is in the word, every ticket is five whole lines, or none is printed" {
+  byte = u8(each(0..256))
+  var word = copy "NO".bytes
+  word.insert(each(0..=2), byte)
+  outcome = run_demo("--first 1 --count 1 --up 3", void: system.decode_file_name(word))
+  lines = outcome.printed.lines()
+  expect lines.size == if outcome.code == 0 { 3 * 5 } else { 0 }
+  expect lines.all(line => line.char_count() == lines[0].size and not line.has_controls())
+  expect outcome.code == match byte {
+    0..=31 | 127 => 2
+    '0'..='9' => 1
+    else => 0
+  }
+}
+
 test "a word needs sheets, even if it's empty" {
   outcome = run_demo("", void: each("VOID", ""))
   expect outcome.code == 2 and outcome.printed == ""
