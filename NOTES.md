@@ -14,6 +14,7 @@ None.
 8. Stamping touches nothing outside the fields, and a refusal changes no byte.
 9. A bad job is refused when it's made. After that, only a sheet that the job doesn't have, or else a buffer that isn't the sheet's size, is refused.
 10. Neither making a job nor finding a serial takes longer for a larger count.
+11. Every ticket that the demo prints is five lines tall.
 
 ## Other rules
 - Zero is written as `0` even if `min_digits` is 0, so an empty field refuses every number.

@@ -95,6 +95,8 @@ Sheets, positions and fields count from 0. With P positions:
 
 A position whose serial would be past the job's last is blank. Each of its fields shows the job's `word`, at the end where its numbers go, with its fill in the rest. The word is text or bytes in the press's character set, with no digit, and gets no leading zeros or separators. With no word, or an empty one, a blank is all fill. A position that's never blank needs no room for the word, and a job with no blank is never refused for its word.
 
+Only you know the press's character set, so check the word against it. The package takes control bytes, and a newline that was left on a word from a file would push the rest of the sheet past the cuts. It also counts bytes and not letters, so a letter of several bytes, such as `É`, leaves its line short on a press that reads UTF-8.
+
 A `BadJob` is the first of these that applies. Each `id` is a `FieldId { position, field }`.
 
 | Reason | What it means |
@@ -121,6 +123,8 @@ demo/main.stet is a small press, which stamps each serial on a ticket and its st
 With `--up N` it prints a job's sheets, each as 1 to 64 tickets one under another. The order is across, or cut-and-stack if you add `--book B`. `--void WORD` prints a word on the spare tickets. A refused job prints no ticket, says why, and exits with 1.
 
     tmp/demo --first 1 --count 3 --up 2 --book 1 --void VOID
+
+A word with a control byte (0 to 31, or 127) is a bad command line, even if the job has no spare or would be refused. The demo then prints no ticket, says why, and exits with 2.
 
 ## Speed
 bench/press_run.stet writes 500 million consecutive serials, each on a stub and a ticket, and then 50 million reprints of any length. On one core of a shared Xeon, the rolls took 3.5 s and the reprints 0.7 s, in the 444 KB that an empty program takes. bench/main.stet times other jobs, one format at a time.

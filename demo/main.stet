@@ -14,12 +14,17 @@ data Run {
 }
   where up is not none or book is none, "--book needs --up",
     up is not none or void is none, "--void needs --up",
+    not word_of(void).any(byte => byte is 0..=31 | 127),
+    "--void can't have a control byte, such as a newline or a tab",
     up is not none or count == 0 or count - 1 <= u64.max_value() - first,
     "the serials would run past 64 bits"
 
 type Up = Int where 1 <= it <= 64
 
 Run is cli.Cli { void as "--void WORD" }
+
+// The word needn't be UTF-8.
+fn word_of(void: cli.AnyText?) -> List<u8> { system.raw_name_bytes(void?.text() else "") }
 
 // The stub's serial goes in place of the S's, and the ticket's in place of the T's.
 const blank_ticket = """
@@ -70,7 +75,7 @@ fn fields_at(position: Size) -> List<Field> {
 fn print_sheets(run: Run, up: Up) -> u8 {
   var buffer = List.filled(up, blank_ticket).join("\n").into_bytes()
   order: Order = if run.book is some(size) { :cut_and_stack(Books { size }) } else { :across }
-  word = system.raw_name_bytes(run.void?.text() else "")  // It needn't be UTF-8.
+  word = word_of(run.void)
   job = Job(run.first, run.count, buffer.size, order, List.filled_by(up, fields_at), word) catch e {
     Log.line("the job was refused: {e}")
     return 1

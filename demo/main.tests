@@ -116,6 +116,12 @@ test "the word may be empty, begin with a dash or be outside ASCII" {
     .contains("No. ANNULÉ        :       No. *********ANNULÉ ")
 }
 
+test "a space, a tilde and bytes from 128 up aren't control bytes" {
+  word = each("NO SALE", "~VOID~", "ANNULÉ", "VOID\u{85}")
+  outcome = run_demo("--first 1 --count 1 --up 2", void: word)
+  expect outcome.code == 0 and outcome.printed.count(word) == 2
+}
+
 test "a word that isn't UTF-8 keeps its own bytes" {
   word = system.decode_file_name(concat(["ANNUL", [0xc9]]))
   outcome = run_demo("--first 1 --count 3 --up 2", void: word)
