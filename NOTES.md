@@ -15,6 +15,7 @@ None.
 9. A bad job is refused when it's made. After that, only a sheet that the job doesn't have, or else a buffer that isn't the sheet's size, is refused.
 10. Neither making a job nor finding a serial takes longer for a larger count.
 11. Every ticket that the demo prints is five lines tall.
+12. The demo stops within about a second of losing its output, and a reader that's only slow gets every ticket.
 
 ## Other rules
 - Zero is written as `0` even if `min_digits` is 0, so an empty field refuses every number.
@@ -28,3 +29,5 @@ None.
 - The demo's word is the argument after `--void`, byte for byte, even if it begins with a dash.
 - With `--up`, the demo exits with 1 for any refused job, even one that would run past 64 bits.
 - Without `--up`, the demo stops with exit code 1 at the first serial that won't fit (13 digits), without printing that ticket. It refuses at the start a roll that would run past 64 bits, and exits with 2.
+- If the demo loses tickets and then meets a serial that won't fit, it reports the loss and exits with 101, not 1.
+- If the demo's reader closes its end, as `head` does, the demo stops quietly with 141.

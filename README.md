@@ -126,6 +126,8 @@ With `--up N` it prints a job's sheets, each as 1 to 64 tickets one under anothe
 
 A word with a control byte (0 to 31, or 127) is a bad command line, even if the job has no spare or would be refused. The demo then prints no ticket, says why, and exits with 2.
 
+If its output is lost, as on a full disk, the demo stops at once, says that it couldn't write, and exits with 101. It waits for a reader that's only slow.
+
 ## Speed
 bench/press_run.stet writes 500 million consecutive serials, each on a stub and a ticket, and then 50 million reprints of any length. On one core of a shared Xeon, the rolls took 3.5 s and the reprints 0.7 s, in the 444 KB that an empty program takes. bench/main.stet times other jobs, one format at a time.
 
@@ -192,7 +194,8 @@ The proofs are about the source, so they trust the compiler to build it faithful
 - **The machine code.** test/long_roll.stet compares 30 million serials with an odometer. test/reprints.stet compares a million random writes with repeated division, with any fill, separator and size of group, and checks the buffer around each field. test/long_job.stet reads three jobs of a million tickets back from their sheets, with their spares. test/optimized.sh runs all three scripts in an optimized build, which is the only kind that has vector instructions. On x86-64 a build has a second copy of its code for processors without AVX2, and test/older_processor.py runs them on that copy, given Linux and objdump. No check runs a build for another kind of machine.
 - **That `write`, `width` and `stamp` never divide.** test/no_division.py follows their calls in the machine code of probe/main.stet, in each processor's copy, and fails if an instruction or the source line behind it divides. It's skipped on a machine that isn't x86-64 or has no objdump. `Format(…)` does divide, to count separators in advance, and so do `Job(…)` and `find`.
 - **That a larger count doesn't slow `Job(…)` or `find`.** A test makes and searches a job of the largest count.
-- The refusals' messages, and the demo.
+- **The demo.** Its tests check that tickets are five lines tall with each byte in the word. test/demo_output.py gives the built demo a full disk, a file that runs out of room and a slow reader. It's skipped on a machine with no /dev/full.
+- The refusals' messages.
 
 How long a write or a stamp takes is only measured, by hand, so no check would notice if one became slower.
 

@@ -1,8 +1,9 @@
 // A small raffle press. It keeps one ticket or one sheet in its print buffer, and rewrites only the
 // serials for each one that it prints.
 import cli
+import io
 import numbering { BookSize, Books, Field, Format, Groups, Job, Order }
-import system { Stdout }
+import system
 
 // Prints raffle tickets, on a roll or on sheets.
 data Run {
@@ -33,6 +34,7 @@ const blank_ticket = """
   | Name _____________ :      Keep this half to claim     |
   | No. SSSSSSSSSSSSSS :       No. TTTTTTTTTTTTTTTT       |
   '--------------------'----------------------------------'
+
   """
 
 const stub_at = blank_ticket.find_bytes("SSS") else panic("the stub has no field")
@@ -48,7 +50,7 @@ fn stamp(edit buffer: [u8], number: u64) {
   ticket_format.write(edit buffer[ticket_at..ticket_at + ticket_size], number)
 }
 
-fn print_roll(run: Run) -> u8 {
+fn print_roll(run: Run, print: fn([u8]) fails io.Error) -> u8 {
   var buffer = copy blank_ticket.bytes
   for offset in 0..run.count {
     number = run.first + offset
@@ -57,23 +59,23 @@ fn print_roll(run: Run) -> u8 {
       return 1
     }
 
-    Console.print(buffer.utf8() else panic("a ticket is all ASCII"))
+    print(buffer)
   }
 
   0
 }
 
-// The tickets on a sheet are one under another, with a newline between each and the next.
+// The tickets on a sheet are one under another, since each ends with a newline.
 fn fields_at(position: Size) -> List<Field> {
-  top = position * (blank_ticket.size + 1)
+  top = position * blank_ticket.size
   [
     Field { offset: top + stub_at, size: stub_size, format: stub_format },
     Field { offset: top + ticket_at, size: ticket_size, format: ticket_format },
   ]
 }
 
-fn print_sheets(run: Run, up: Up) -> u8 {
-  var buffer = List.filled(up, blank_ticket).join("\n").into_bytes()
+fn print_sheets(run: Run, up: Up, print: fn([u8]) fails io.Error) -> u8 {
+  var buffer = blank_ticket.repeat(up).into_bytes()
   order: Order = if run.book is some(size) { :cut_and_stack(Books { size }) } else { :across }
   word = word_of(run.void)
   job = Job(run.first, run.count, buffer.size, order, List.filled_by(up, fields_at), word) catch e {
@@ -83,9 +85,8 @@ fn print_sheets(run: Run, up: Up) -> u8 {
 
   for sheet in 0..job.sheet_count() {
     job.stamp(sheet, edit buffer)
-    if sheet > 0 { Console.print("") }
-    Stdout.write(buffer)
-    Stdout.write("\n")
+    if sheet > 0 { print("\n") }
+    print(buffer)
   }
 
   0
@@ -93,5 +94,12 @@ fn print_sheets(run: Run, up: Up) -> u8 {
 
 fn main() -> u8 {
   run = cli.read<Run>("demo") catch e { return cli.report(e) }
-  if run.up is some(up) { print_sheets(run, up) } else { print_roll(run) }
+  var code: u8 = 0
+  io.with_stdout(print => {
+    code = if run.up is some(up) { print_sheets(run, up, print) } else { print_roll(run, print) }
+  }) catch io.Error(_) {
+    return io.report(101, "The program couldn't write its standard output.")
+  }
+
+  code
 }
