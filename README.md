@@ -33,6 +33,8 @@ fn main() {
 
 A fill or a separator is a `Mark`, which is any byte but a digit, and a group has at least one digit. To check settings that come from outside, use `Mark.of(byte)` and `GroupSize.of(n)`, which return none for a bad one.
 
+A `Mark` can still resemble a digit, so choose one that doesn't on your press. With the letter `O` as the fill of 4 bytes, and numbers at the left, 1, 10 and 1000 are `1OOO`, `10OO` and `1000`.
+
 ## Numbering whole sheets
 Describe a job once, and it works out which serial goes where. A bad job is refused when it's made, so no sheet is ever left half stamped.
 
