@@ -185,7 +185,7 @@ inline fn Field.stamp(self, edit buffer: [u8], serial: u64?, word: [u8]) {
 
   edit bytes = buffer[@offset..@offset + @size]
   if serial is some(number) {
-    @format.write(edit bytes, number) catch _ { panic("a job's fields fit their serials") }
+    @format.write_fitting(edit bytes, number)
   } else {
     @format.write_blank(edit bytes, word)
   }

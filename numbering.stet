@@ -5,6 +5,7 @@ pub module
 // No number, format or field may crash the press, here or in the modules below.
 must not panic
 
+import hint
 import ./digits
 import ./jobs
 import ./orders
@@ -129,6 +130,31 @@ pub inline fn Format.write(self, edit field: [u8], number: u64) fails TooNarrow 
   if shuffled.takes_field(field.size) {
     @pattern.write(edit field, number, width, proof_only(@groups), proof_only(@fill))
   } else {
+    @write_by_groups(edit field, number, width)
+  }
+}
+
+// Does what `write` does, for stamping, which knows that the number fits.
+internal inline fn Format.write_fitting(self, edit field: [u8], number: u64) {
+  proved require @width(number) <= field.size
+  claim every i, byte in field { byte == @field_byte(number, field.size, i) }
+  claim if @is_usual(number, field.size) {
+    shuffled.Pattern.write never called and Format.write_by_groups never called
+  }
+
+  claim if 16 <= field.size <= 32 { Format.write_by_groups never called }
+
+  count = digits.count(number)
+  if @layout.write_short(edit field, number, count) { return }
+
+  width = @widths[count - 1]
+  if @layout.write_narrow(edit field, number, count, width) { return }
+  if shuffled.takes_field(field.size) {
+    @pattern.write(edit field, number, width, proof_only(@groups), proof_only(@fill))
+  } else {
+    // Without the hint, this call is inlined and all stamping is slower by a tenth. `write` can't
+    // share it, since there it would slow a wide field by as much.
+    hint.cold_path()
     @write_by_groups(edit field, number, width)
   }
 }
