@@ -5,7 +5,6 @@ pub module
 // No number, format or field may crash the press, here or in the modules below.
 must not panic
 
-import hint
 import ./digits
 import ./jobs
 import ./orders
@@ -152,11 +151,17 @@ internal inline fn Format.write_fitting(self, edit field: [u8], number: u64) {
   if shuffled.takes_field(field.size) {
     @pattern.write(edit field, number, width, proof_only(@groups), proof_only(@fill))
   } else {
-    // Without the hint, this call is inlined and all stamping is slower by a tenth. `write` can't
-    // share it, since there it would slow a wide field by as much.
-    hint.cold_path()
-    @write_by_groups(edit field, number, width)
+    @write_out_of_line(edit field, number, width)
   }
+}
+
+// `simd` keeps the slow way from being inlined, which would slow all stamping by a tenth. `write`
+// doesn't share this, since the call would slow a wide field by as much.
+simd fn Format.write_out_of_line(self, edit field: [u8], number: u64, width: Size) {
+  proved require width <= field.size, width == @width(number)
+  claim every i, byte in field { byte == @field_byte(number, field.size, i) }
+
+  @write_by_groups(edit field, number, width)
 }
 
 // Sets the whole of `field` for a ticket that has no number. The word goes where a number would.
