@@ -424,3 +424,41 @@ test "jobs near each power of ten match the plain version, stamped backwards" (s
     }
   }
 }
+
+test "a serial gains a group, and the word follows it in the same wide field" {
+  format =
+    Format(min_digits: 5, groups: Groups { size: 2, separator: '-' }, fill: '.', align: :left)
+  positions: List<List<Field>> =
+    List.filled_by(3, p => [Field { offset: p * 33, size: 33, format }])
+  job = Job(99_999, 2, 99, :across, positions, "VOID")
+  expect job.sheet_count() == 1
+  expect job.stamped(0)
+    == "9-99-99" + ".".repeat(26) + "10-00-00" + ".".repeat(25) + "VOID" + ".".repeat(29)
+}
+
+test "a stack that's deepened to whole books leaves spares under the last serial" {
+  job = Job(7, 7, 6, books_of(3), [[at(0, 3)], [at(3, 3)]])
+  expect job.sheet_count() == 6
+  expect job.stamped(0) == "  7 13" and job.stamped(1) == "  8   " and job.stamped(5) == " 12   "
+  expect job.find(12) == Place { sheet: 5, position: 0 }
+  expect job.find(13) == Place { sheet: 0, position: 1 }
+  expect job.find(each(6, 14)) is none
+}
+
+test "the first narrow field goes by its position, and not by its offset" {
+  swapped: List<List<Field>> = [[at(2, 2)], [at(0, 2)]]
+  expect Job(100, 2, 4, :across, swapped) fails :too_narrow(
+    FieldId { position: 0, field: 0 },
+    TooNarrow { needed: 3, available: 2 },
+  )
+
+  expect Job(98, 2, 4, :across, swapped).stamped(0) == "9998"
+}
+
+test "a sheet of no bytes does only for a job of no serials" {
+  expect Job(1, 0, 0, :across, [[at(0, 0)]]).sheet_count() == 0
+  expect Job(1, 1, 0, :across, [[at(0, 0)]]) fails :too_narrow(
+    FieldId { position: 0, field: 0 },
+    TooNarrow { needed: 1, available: 0 },
+  )
+}

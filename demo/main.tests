@@ -186,3 +186,40 @@ test "a word needs sheets, even if it's empty" {
   outcome = run_demo("", void: each("VOID", ""))
   expect outcome.code == 2 and outcome.printed == ""
 }
+
+test "a roll may start at zero" {
+  outcome = run_demo("--first 0 --count 1")
+  expect outcome.code == 0 and outcome.printed.lines().size == 5
+  expect outcome.printed.contains("| No. 0000-0000      :       No. ***************0       |")
+}
+
+test "a roll may start at the largest value, though it won't fit" {
+  expect run_demo("--first 18446744073709551615 --count 0") == Outcome { code: 0 }
+  expect run_demo("--first 18446744073709551615 --count 1") == Outcome {
+    code: 1,
+    logged: [
+      "the press stopped at ticket 18446744073709551615: the number needs 24 bytes, and its field has 14",
+    ],
+  }
+}
+
+test "the word may fill the stub's field, and no more" {
+  job = "--first 1 --count 2 --up 2 --book 25"
+  spare = """
+    .--------------------.----------------------------------.
+    | STUB               :   * *  HARVEST FAIR RAFFLE  * *  |
+    | Name _____________ :      Keep this half to claim     |
+    | No. NOT FOR RESALE :       No. **NOT FOR RESALE       |
+    '--------------------'----------------------------------'
+
+    """
+
+  sheets = [1, 2].map(first => run_demo("--first {first} --count 1").printed + spare)
+  expect run_demo(job, void: "NOT FOR RESALE") == Outcome { code: 0, printed: sheets.join("\n") }
+  expect run_demo(job, void: "NOT FOR RESALE!") == Outcome {
+    code: 1,
+    logged: [
+      "the job was refused: position 1, field 0: the word needs 15 bytes, and its field has 14",
+    ],
+  }
+}

@@ -1,8 +1,9 @@
 #!/usr/bin/env python3
-"""Checks that the built demo stops when its output is lost, and waits for a reader that's slow."""
+"""Checks that the built demo stops when its output is lost or closed, and waits for a slow reader."""
 
 import os
 import resource
+import signal
 import subprocess
 import sys
 import tempfile
@@ -17,10 +18,14 @@ def expect(command, found, expected):
         sys.exit(f"{' '.join(command[1:])} gave {found}, and not {expected}")
 
 
+def limit_time():
+    # It has a second of the processor's time, so a busy machine can't fail it.
+    resource.setrlimit(resource.RLIMIT_CPU, (1, 1))
+
+
 def expect_loss(command, output, room=None):
     def set_limits():
-        # It has a second of the processor's time, so a busy machine can't fail it.
-        resource.setrlimit(resource.RLIMIT_CPU, (1, 1))
+        limit_time()
         if room is not None:
             resource.setrlimit(resource.RLIMIT_FSIZE, (room, room))
 
@@ -28,6 +33,18 @@ def expect_loss(command, output, room=None):
         command, stdout=output, stderr=subprocess.PIPE, text=True, preexec_fn=set_limits, timeout=20
     )
     expect(command, (ended.returncode, ended.stderr), (101, COULD_NOT_WRITE))
+
+
+def expect_quiet_stop_after_one_line(command):
+    with subprocess.Popen(
+        command, stdout=subprocess.PIPE, stderr=subprocess.PIPE, preexec_fn=limit_time
+    ) as running:
+        running.stdout.readline()
+        running.stdout.close()
+        said = running.stderr.read()
+
+    # A shell reports this as 141.
+    expect(command, (running.returncode, said), (-signal.SIGPIPE, b""))
 
 
 def expect_lines_after_pause(command, lines):
@@ -54,6 +71,8 @@ def main():
             # This one runs out of room partway through.
             with tempfile.TemporaryFile() as file:
                 expect_loss([demo, *ENDLESS, *sheets], file, room=1_000_000)
+
+            expect_quiet_stop_after_one_line([demo, *ENDLESS, *sheets])
 
         roll = [demo, "--first", "1", "--count", "100000"]
         expect_lines_after_pause(roll, 500_000)
