@@ -1,7 +1,7 @@
 import random { Rng }
-import ./numbering { Groups }
 import ./orders { BookSize, Books }
 import ./plain
+import ./texts { Groups }
 
 const largest = u64.max_value()
 

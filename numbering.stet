@@ -9,6 +9,7 @@ import ./digits
 import ./jobs
 import ./orders
 import ./shuffled
+import ./texts { Width, text_byte, text_width }
 import ./words
 
 // A job numbers whole sheets. The rest of this file writes one serial.
@@ -23,16 +24,10 @@ pub type Books = orders.Books
 pub type BookSize = orders.BookSize
 pub type Place = orders.Place
 
-// A byte that's printed beside the digits. It can't be a digit, or the ticket would show another
-// number. For leading zeros, use `min_digits`.
-pub type Mark = u8 where not it.is_digit(), "can't be a digit"
-
-// Which end of a field the number goes to, if there's room to spare.
-pub type Align = left | right
-
-// Puts `separator` between groups of `size` digits, which are counted from the right.
-pub data Groups { size: GroupSize = 3, separator: Mark = ',' }
-pub type GroupSize = Size where it >= 1
+pub type Mark = texts.Mark
+pub type Align = texts.Align
+pub type Groups = texts.Groups
+pub type GroupSize = texts.GroupSize
 
 // A number needs more bytes than its field has.
 pub data TooNarrow { needed: Int, available: Size }
@@ -42,9 +37,6 @@ pub TooNarrow is Shown {
     "the number needs {@needed} bytes, and its field has {@available}"
   }
 }
-
-// At most, each digit of a `Size` has a separator.
-internal type Width = Int where 1 <= it <= 1 << 57
 
 // How serials are printed. Make one, as a constant if you can, and use it for every ticket.
 pub type Format {
@@ -256,11 +248,6 @@ inline fn write_grouped(edit text: [u8], number: u64, size: GroupSize, separator
 
 // The rest of this file is for the claims above and their proofs, and is never built.
 
-// The bytes that so many digits take, with a separator between each group and the next.
-internal spec fn text_width(count: Int, groups: Groups?) -> Int {
-  if groups is some(g) { count + count.ceil_div(g.size) - 1 } else { count }
-}
-
 // Whether a write is of the usual kind, which has to go a word at a time.
 spec fn Format.is_usual(self, number: u64, field_size: Int) -> Bool {
   digits.count(number) <= 12
@@ -283,40 +270,6 @@ internal spec fn Format.field_byte(self, number: u64, field_size: Int, index: In
 internal spec fn Format.blank_byte(self, word: [u8], field_size: Int, index: Int) -> Int {
   end = if @align == :left { word.size } else { field_size }
   if end - word.size <= index < end { word[word.size - (end - index)] } else { @fill }
-}
-
-// The byte of a number's text that has `after` bytes to its right.
-internal spec fn text_byte(number: u64, groups: Groups?, after: Int) -> Int {
-  g = groups else return '0' + digits.drop_digits(number, after) % 10
-  if after % (g.size + 1) == g.size { return g.separator }
-  '0' + digits.drop_digits(number, after - after / (g.size + 1)) % 10
-}
-
-// The same for a text of this width that has endless fill on both sides, which is how the two fast
-// ways think of a field.
-internal spec fn padded_byte(
-  number: u64,
-  groups: Groups?,
-  fill: u8,
-  width: Int,
-  after: Int,
-) -> Int {
-  if 0 <= after < width { text_byte(number, groups, after) } else { fill }
-}
-
-// Whether a field has that text at one end, and fill in the rest.
-internal spec fn shows(
-  field: [u8],
-  number: u64,
-  groups: Groups?,
-  fill: u8,
-  align: Align,
-  width: Int,
-) -> Bool {
-  end = if align == :left { width } else { field.size }
-  every i, byte in field {
-    byte == padded_byte(number, groups, fill, width, end - 1 - i)
-  }
 }
 
 // What `text_byte` comes to in the next group and its separator, after `done` whole groups.

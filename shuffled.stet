@@ -5,7 +5,7 @@
 part proofs/shuffled
 
 import ./digits
-import ./numbering { Align, Groups, shows, text_byte }
+import ./texts { Align, Groups, shows, text_byte }
 
 const chunk_size = 16
 const max_field = 2 * chunk_size

@@ -7,7 +7,7 @@
 part proofs/words
 
 import ./digits { byte_at }
-import ./numbering { Align, Groups, Width, padded_byte, shows, text_byte, text_width }
+import ./texts { Align, Groups, Width, padded_byte, shows, text_byte, text_width }
 
 // What a format needs in order to write by words. Its arrays go by the count of digits, less one.
 pub type Layout {
