@@ -3,7 +3,7 @@
 
 part proofs/jobs
 
-import ./numbering { Format, TooNarrow, smaller_is_no_wider }
+import ./formats { Format, TooNarrow }
 import ./orders { Order, Place, Plan }
 
 // The bytes of a sheet that show a position's serial, such as those on a ticket or on its stub.

@@ -1,18 +1,28 @@
-// Writes padded, grouped serial numbers straight into a print buffer.
+// Writes padded, grouped serial numbers straight into a print buffer, one at a time or a whole
+// sheet at once. This file is the package's front, and has every name that a caller can use.
 
 pub module
 
 // No number, format or field may crash the press, here or in the modules below.
 must not panic
 
+part proofs/numbering
+
 import ./digits
+import ./formats
 import ./jobs
 import ./orders
-import ./shuffled
-import ./texts { Width, text_byte, text_width }
-import ./words
+import ./texts { text_byte }
 
-// A job numbers whole sheets. The rest of this file writes one serial.
+// A format writes one serial.
+pub type Format = formats.Format
+pub type TooNarrow = formats.TooNarrow
+pub type Mark = texts.Mark
+pub type Align = texts.Align
+pub type Groups = texts.Groups
+pub type GroupSize = texts.GroupSize
+
+// A job numbers whole sheets.
 pub type Job = jobs.Job
 pub type Field = jobs.Field
 pub type FieldId = jobs.FieldId
@@ -24,282 +34,15 @@ pub type Books = orders.Books
 pub type BookSize = orders.BookSize
 pub type Place = orders.Place
 
-pub type Mark = texts.Mark
-pub type Align = texts.Align
-pub type Groups = texts.Groups
-pub type GroupSize = texts.GroupSize
-
-// A number needs more bytes than its field has.
-pub data TooNarrow { needed: Int, available: Size }
-
-pub TooNarrow is Shown {
-  fn text(self) -> LogLine {
-    "the number needs {@needed} bytes, and its field has {@available}"
-  }
-}
-
-// How serials are printed. Make one, as a constant if you can, and use it for every ticket.
-pub type Format {
-  min_digits: Size,
-  groups: Groups?,
-  fill: Mark,
-  align: Align,
-
-  // The bytes that a number of 1 to 20 digits takes, with its zeros and separators. Counting
-  // separators takes a division, so it's done once here, and not for each ticket.
-  widths: [Width; digits.max_count],
-
-  // The same settings, worked out for each of the two fast ways to write.
-  layout: words.Layout,
-  pattern: shuffled.Pattern,
-}
-  claim every i, width in @widths { width == text_width(max(i + 1, @min_digits), @groups) }
-  claim @layout == words.Layout(@widths, @groups, @fill, @align)
-  claim @pattern == shuffled.Pattern(@groups, @fill, @align)
-
-// A number gets leading zeros until it has `min_digits` digits. Those are grouped along with its
-// own, and the rest of its field is set to `fill`.
-pub fn Format.new(
-  min_digits: Size = 1,
-  groups: Groups? = none,
-  fill: Mark = ' ',
-  align: Align = :right,
-) -> Format {
-  claim result.min_digits == min_digits, result.groups == groups
-  claim result.fill == fill, result.align == align
-
-  var widths: [Width; digits.max_count] = [1; digits.max_count]
-  for i in 0..digits.max_count {
-    count = max(i + 1, min_digits)
-    widths[i] = if groups is some(g) { count + (count - 1) / g.size } else { count }
-  }
-
-  layout = words.Layout(widths, groups, fill, align)
-  pattern = shuffled.Pattern(groups, fill, align)
-  Format { min_digits, groups, fill, align, widths, layout, pattern }
-}
-
-// Returns the size of the narrowest field that a number fits in.
-pub fn Format.width(self, number: u64) -> Int {
-  claim result == text_width(max(digits.count(number), @min_digits), @groups)
-
-  @widths[digits.count(number) - 1]
-}
-
-// Writes a number over the whole of `field`, which is usually a slice of a larger buffer. If the
-// number won't fit, it fails and changes nothing.
-//
-// It's inlined so that the tests of a constant size fold away, and so that two writes of one number
-// share its count and its last eight digits.
-pub inline fn Format.write(self, edit field: [u8], number: u64) fails TooNarrow {
-  claim fails == (@width(number) > field.size)
-  claim if fails { field == old field }
-  claim if fails {
-    fails TooNarrow { needed, available } and needed == @width(number) and available == field.size
-  }
-
-  claim if succeeds {
-    every i, byte in field { byte == @field_byte(number, field.size, i) }
-  }
-
-  // Every way gives the same bytes, so only these claims would notice a write that took a slow one.
-  claim if @is_usual(number, field.size) {
-    shuffled.Pattern.write never called and Format.write_by_groups never called
-  }
-
-  claim if 16 <= field.size <= 32 { Format.write_by_groups never called }
-
-  claim never allocates
-  claim terminates
-
-  count = digits.count(number)
-  if @layout.write_short(edit field, number, count) { return }
-
-  width = @widths[count - 1]
-  if width > field.size { fail TooNarrow { needed: width, available: field.size } }
-  if @layout.write_narrow(edit field, number, count, width) { return }
-  if shuffled.takes_field(field.size) {
-    @pattern.write(edit field, number, width, proof_only(@groups), proof_only(@fill))
-  } else {
-    @write_by_groups(edit field, number, width)
-  }
-}
-
-// Does what `write` does, for stamping, which knows that the number fits.
-internal inline fn Format.write_fitting(self, edit field: [u8], number: u64) {
-  proved require @width(number) <= field.size
-  claim every i, byte in field { byte == @field_byte(number, field.size, i) }
-  claim if @is_usual(number, field.size) {
-    shuffled.Pattern.write never called and Format.write_by_groups never called
-  }
-
-  claim if 16 <= field.size <= 32 { Format.write_by_groups never called }
-
-  count = digits.count(number)
-  if @layout.write_short(edit field, number, count) { return }
-
-  width = @widths[count - 1]
-  if @layout.write_narrow(edit field, number, count, width) { return }
-  if shuffled.takes_field(field.size) {
-    @pattern.write(edit field, number, width, proof_only(@groups), proof_only(@fill))
-  } else {
-    @write_out_of_line(edit field, number, width)
-  }
-}
-
-// `simd` keeps the slow way from being inlined, which would slow all stamping by a tenth. `write`
-// doesn't share this, since the call would slow a wide field by as much.
-simd fn Format.write_out_of_line(self, edit field: [u8], number: u64, width: Size) {
-  proved require width <= field.size, width == @width(number)
-  claim every i, byte in field { byte == @field_byte(number, field.size, i) }
-
-  @write_by_groups(edit field, number, width)
-}
-
-// Sets the whole of `field` for a ticket that has no number. The word goes where a number would.
-internal fn Format.write_blank(self, edit field: [u8], word: [u8]) {
-  proved require word.size <= field.size
-  claim every i, byte in field { byte == @blank_byte(word, field.size, i) }
-
-  pad(edit field, @fill)
-  if word.is_empty() { return }  // Even a copy of no bytes costs a call.
-  start = if @align == :left { 0 } else { field.size - word.size }
-  field[start..start + word.size].copy_from(word)
-}
-
-// Writes any number that fits, in any format and field.
-fn Format.write_by_groups(self, edit field: [u8], number: u64, width: Size) {
-  require width <= field.size
-  proved require width == @width(number)
-  claim every i, byte in field { byte == @field_byte(number, field.size, i) }
-
-  spare = field.size - width
-  (start, pad_start) = match @align {
-    :left => (0, width)
-    :right => (spare, 0)
-  }
-
-  pad(edit field[pad_start..pad_start + spare], @fill)
-  edit text = field[start..start + width]
-
-  // The usual sizes are literals, so that each gets its own copy of the loop with no tests of size.
-  match @groups {
-    none => _ = digits.write(edit text, number)
-    some(Groups { size: 2, separator }) => write_grouped(edit text, number, 2, separator)
-    some(Groups { size: 3, separator }) => write_grouped(edit text, number, 3, separator)
-    some(Groups { size: 4, separator }) => write_grouped(edit text, number, 4, separator)
-    some(Groups { size, separator }) => write_grouped(edit text, number, size, separator)
-  }
-}
-
-// Does what `gap.fill(mark)` does. Most gaps are a few bytes, and for those, stores that overlap
-// are faster than a call.
-inline fn pad(edit gap: [u8], mark: u8) {
-  claim every byte in gap { byte == mark }
-
-  marks = u64(mark) * 0x0101_0101_0101_0101
-  match gap.size {
-    0 => {}
-    1..=3 => {
-      gap[0] = mark
-      gap[gap.size >> 1] = mark
-      gap[gap.size - 1] = mark
-    }
-    4..=7 => {
-      gap.store_le32(0, u32.wrap(marks))
-      gap.store_le32(gap.size - 4, u32.wrap(marks))
-    }
-    8..=16 => {
-      gap.store_le64(0, marks)
-      gap.store_le64(gap.size - 8, marks)
-    }
-    17..=32 => {
-      gap.store_le64(0, marks)
-      gap.store_le64(8, marks)
-      gap.store_le64(gap.size - 16, marks)
-      gap.store_le64(gap.size - 8, marks)
-    }
-    else => gap.fill(mark)
-  }
-}
-
-// Fills `text` with groups from the right. The leftmost takes the room that's left.
-inline fn write_grouped(edit text: [u8], number: u64, size: GroupSize, separator: Mark) {
-  spec groups = Groups { size, separator }
-  claim every i, byte in text { byte == text_byte(number, groups, text.size - 1 - i) }
-
-  var rest = number, end = text.size
-  spec var done = 0
-  while end > size {
-    invariant done >= 0 and text.size - end == done * (size + 1)
-    invariant rest == digits.drop_digits(number, done * size)
-    invariant every i in end..text.size { text[i] == text_byte(number, groups, text.size - 1 - i) }
-
-    proof group_bytes(number, groups, done)
-    rest = digits.write(edit text[end - size..end], rest)
-    end -= size + 1
-    text[end] = separator
-    spec done += 1
-  }
-
-  proof group_bytes(number, groups, done)
-  _ = digits.write(edit text[..end], rest)
-}
-
-// The rest of this file is for the claims above and their proofs, and is never built.
-
-// Whether a write is of the usual kind, which has to go a word at a time.
-spec fn Format.is_usual(self, number: u64, field_size: Int) -> Bool {
-  digits.count(number) <= 12
-    and @width(number) <= 16
-    and field_size <= 24
-    and (@groups is none or @groups is some(g) and g.size >= 3)
-}
-
-// The byte that belongs at an index of a field.
-internal spec fn Format.field_byte(self, number: u64, field_size: Int, index: Int) -> Int {
-  end = if @align == :left { @width(number) } else { field_size }
-  if end - @width(number) <= index < end {
-    text_byte(number, @groups, end - 1 - index)
-  } else {
-    @fill
-  }
-}
-
-// The byte that belongs at an index of a field that has a word in place of a number.
-internal spec fn Format.blank_byte(self, word: [u8], field_size: Int, index: Int) -> Int {
-  end = if @align == :left { word.size } else { field_size }
-  if end - word.size <= index < end { word[word.size - (end - index)] } else { @fill }
-}
-
-// What `text_byte` comes to in the next group and its separator, after `done` whole groups.
-proof fn group_bytes(number: u64, groups: Groups, done: Int) {
-  require done >= 0
-
-  spec rest = digits.drop_digits(number, done * groups.size)
-  spec first = done * (groups.size + 1)
-  claim every after in first..first + groups.size {
-    text_byte(number, groups, after) == '0' + digits.drop_digits(rest, after - first) % 10
-  }
-
-  claim text_byte(number, groups, first + groups.size) == groups.separator
-  claim digits.drop_digits(rest, groups.size)
-    == digits.drop_digits(number, (done + 1) * groups.size)
-
-  prove every more in 0..=groups.size {
-    digits.drop_digits(rest, more) == digits.drop_digits(number, done * groups.size + more)
-  } by {
-    digits.drops_add_up(number, done * groups.size, more)
-  }
-}
+// The rest of this file is what every format promises, and is never built. It's here because a
+// caller's own proofs may use it.
 
 // A field that a number fits in has room for every smaller one.
 pub proof fn smaller_is_no_wider(format: Format, smaller: u64, number: u64) {
   require smaller <= number
   claim format.width(smaller) <= format.width(number)
 
-  digits.drops_keep_order(smaller, number, digits.count(number))
-  prove digits.count(smaller) <= digits.count(number)
+  formats.widths_keep_order(format, smaller, number)
 }
 
 // A ticket must never show a number that's been cut short. However it's grouped, each of the
@@ -344,16 +87,6 @@ pub proof fn no_two_tickets_match(format: Format, a: u64, b: u64, size: Size) {
 
   // A digit can't be the fill, so the two fields differ there.
   prove 0 <= at < size, format.field_byte(a, size, at) != format.field_byte(b, size, at)
-}
-
-// The lowest place where two numbers have different digits.
-spec fn differing_place(a: Int, b: Int) -> Int {
-  require a >= 0, b >= 0, a != b
-  claim result >= 0, digits.digit(a, result) != digits.digit(b, result)
-  claim digits.drop_digits(max(a, b), result) > 0
-  decreases a + b
-
-  if a % 10 != b % 10 { 0 } else { 1 + differing_place(a / 10, b / 10) }
 }
 
 // A stray separator at either end would look like a ticket that had been cut off.

@@ -33,6 +33,6 @@ proof fn serial_fits(job: Job, sheet: u64, p: Size, f: Size) {
   claim job.positions[p][f].fits(job.plan.serial_at(sheet, p))
 
   if job.plan.serial_at(sheet, p) is some(serial) and job.plan.largest_at(p) is some(largest) {
-    smaller_is_no_wider(job.positions[p][f].format, serial, largest)
+    formats.widths_keep_order(job.positions[p][f].format, serial, largest)
   }
 }
