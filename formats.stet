@@ -1,8 +1,9 @@
 // Writes one serial over a field, by the fastest way that its format and the field's size allow.
 
-part proofs/formats
+part looped, proofs/formats
 
 import ./digits
+import ./padding { pad }
 import ./shuffled
 import ./texts { Align, GroupSize, Groups, Mark, Width, text_byte, text_width }
 import ./words
@@ -82,10 +83,10 @@ pub inline fn Format.write(self, edit field: [u8], number: u64) fails TooNarrow 
 
   // Every way gives the same bytes, so only these claims would notice a write that took a slow one.
   claim if @is_usual(number, field.size) {
-    shuffled.Pattern.write never called and Format.write_by_groups never called
+    shuffled.Pattern.write never called and Format.write_by_loop never called
   }
 
-  claim if 16 <= field.size <= 32 { Format.write_by_groups never called }
+  claim if 16 <= field.size <= 32 { Format.write_by_loop never called }
 
   claim never allocates
   claim terminates
@@ -99,7 +100,7 @@ pub inline fn Format.write(self, edit field: [u8], number: u64) fails TooNarrow 
   if shuffled.takes_field(field.size) {
     @pattern.write(edit field, number, width, proof_only(@groups), proof_only(@fill))
   } else {
-    @write_by_groups(edit field, number, width)
+    @write_by_loop(edit field, number, width)
   }
 }
 
@@ -108,10 +109,10 @@ internal inline fn Format.write_fitting(self, edit field: [u8], number: u64) {
   proved require @width(number) <= field.size
   claim every i, byte in field { byte == @field_byte(number, field.size, i) }
   claim if @is_usual(number, field.size) {
-    shuffled.Pattern.write never called and Format.write_by_groups never called
+    shuffled.Pattern.write never called and Format.write_by_loop never called
   }
 
-  claim if 16 <= field.size <= 32 { Format.write_by_groups never called }
+  claim if 16 <= field.size <= 32 { Format.write_by_loop never called }
 
   count = digits.count(number)
   if @layout.write_short(edit field, number, count) { return }
@@ -131,7 +132,7 @@ simd fn Format.write_out_of_line(self, edit field: [u8], number: u64, width: Siz
   proved require width <= field.size, width == @width(number)
   claim every i, byte in field { byte == @field_byte(number, field.size, i) }
 
-  @write_by_groups(edit field, number, width)
+  @write_by_loop(edit field, number, width)
 }
 
 // Sets the whole of `field` for a ticket that has no number. The word goes where a number would.
@@ -143,85 +144,6 @@ internal fn Format.write_blank(self, edit field: [u8], word: [u8]) {
   if word.is_empty() { return }  // Even a copy of no bytes costs a call.
   start = if @align == :left { 0 } else { field.size - word.size }
   field[start..start + word.size].copy_from(word)
-}
-
-// Writes any number that fits, in any format and field.
-fn Format.write_by_groups(self, edit field: [u8], number: u64, width: Size) {
-  require width <= field.size
-  proved require width == @width(number)
-  claim every i, byte in field { byte == @field_byte(number, field.size, i) }
-
-  spare = field.size - width
-  (start, pad_start) = match @align {
-    :left => (0, width)
-    :right => (spare, 0)
-  }
-
-  pad(edit field[pad_start..pad_start + spare], @fill)
-  edit text = field[start..start + width]
-
-  // The usual sizes are literals, so that each gets its own copy of the loop with no tests of size.
-  match @groups {
-    none => _ = digits.write(edit text, number)
-    some(Groups { size: 2, separator }) => write_grouped(edit text, number, 2, separator)
-    some(Groups { size: 3, separator }) => write_grouped(edit text, number, 3, separator)
-    some(Groups { size: 4, separator }) => write_grouped(edit text, number, 4, separator)
-    some(Groups { size, separator }) => write_grouped(edit text, number, size, separator)
-  }
-}
-
-// Does what `gap.fill(mark)` does. Most gaps are a few bytes, and for those, stores that overlap
-// are faster than a call.
-inline fn pad(edit gap: [u8], mark: u8) {
-  claim every byte in gap { byte == mark }
-
-  marks = u64(mark) * 0x0101_0101_0101_0101
-  match gap.size {
-    0 => {}
-    1..=3 => {
-      gap[0] = mark
-      gap[gap.size >> 1] = mark
-      gap[gap.size - 1] = mark
-    }
-    4..=7 => {
-      gap.store_le32(0, u32.wrap(marks))
-      gap.store_le32(gap.size - 4, u32.wrap(marks))
-    }
-    8..=16 => {
-      gap.store_le64(0, marks)
-      gap.store_le64(gap.size - 8, marks)
-    }
-    17..=32 => {
-      gap.store_le64(0, marks)
-      gap.store_le64(8, marks)
-      gap.store_le64(gap.size - 16, marks)
-      gap.store_le64(gap.size - 8, marks)
-    }
-    else => gap.fill(mark)
-  }
-}
-
-// Fills `text` with groups from the right. The leftmost takes the room that's left.
-inline fn write_grouped(edit text: [u8], number: u64, size: GroupSize, separator: Mark) {
-  spec groups = Groups { size, separator }
-  claim every i, byte in text { byte == text_byte(number, groups, text.size - 1 - i) }
-
-  var rest = number, end = text.size
-  spec var done = 0
-  while end > size {
-    invariant done >= 0 and text.size - end == done * (size + 1)
-    invariant rest == digits.drop_digits(number, done * size)
-    invariant every i in end..text.size { text[i] == text_byte(number, groups, text.size - 1 - i) }
-
-    proof group_bytes(number, groups, done)
-    rest = digits.write(edit text[end - size..end], rest)
-    end -= size + 1
-    text[end] = separator
-    spec done += 1
-  }
-
-  proof group_bytes(number, groups, done)
-  _ = digits.write(edit text[..end], rest)
 }
 
 // The rest of this file is for the claims above and their proofs, and is never built.

@@ -1,4 +1,4 @@
-// The lemmas for formats.stet.
+// The lemmas for formats.stet and looped.stet.
 
 part of formats
 
