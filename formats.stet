@@ -91,20 +91,19 @@ pub inline fn Format.write(self, edit field: [u8], number: u64) fails TooNarrow 
   claim never allocates
   claim terminates
 
-  count = digits.count(number)
-  if @layout.write_short(edit field, number, count) { return }
-
-  width = @widths[count - 1]
-  if width > field.size { fail TooNarrow { needed: width, available: field.size } }
-  if @layout.write_narrow(edit field, number, count, width) { return }
-  if shuffled.takes_field(field.size) {
-    @pattern.write(edit field, number, width, proof_only(@groups), proof_only(@fill))
-  } else {
-    @write_by_loop(edit field, number, width)
-  }
+  available = field.size
+  @write_by_best_way(
+    edit field,
+    number,
+    check_width: needed => {
+      if needed > available { fail TooNarrow { needed, available } }
+    },
+    fall_back: (edit bytes, width) => @write_by_loop(edit bytes, number, width),
+  )
 }
 
-// Does what `write` does, for stamping, which knows that the number fits.
+// The write for stamping, which knows that the number fits. Its claims hold it to the same bytes
+// and the same ways as `write`.
 internal inline fn Format.write_fitting(self, edit field: [u8], number: u64) {
   proved require @width(number) <= field.size
   claim every i, byte in field { byte == @field_byte(number, field.size, i) }
@@ -114,25 +113,37 @@ internal inline fn Format.write_fitting(self, edit field: [u8], number: u64) {
 
   claim if 16 <= field.size <= 32 { Format.write_by_loop never called }
 
+  @write_by_best_way(
+    edit field,
+    number,
+    check_width: _ => {},
+    fall_back: (edit bytes, width) => @write_by_loop_out_of_line(edit bytes, number, width),
+  )
+}
+
+// Chooses the way for every write. `check_width` has to fail if the text is wider than the field,
+// and `fall_back` writes what no fast way takes.
+//
+// Keep those two as closures. With a flag in their place, the compiler stops inlining the loop into
+// a program's only write, which then runs about a tenth more instructions.
+inline fn Format.write_by_best_way<E>(
+  self,
+  edit field: [u8],
+  number: u64,
+  check_width: fn(Width) fails E,
+  fall_back: fn(edit [u8], Width),
+) fails E {
   count = digits.count(number)
   if @layout.write_short(edit field, number, count) { return }
 
   width = @widths[count - 1]
+  check_width(width)
   if @layout.write_narrow(edit field, number, count, width) { return }
   if shuffled.takes_field(field.size) {
     @pattern.write(edit field, number, width, proof_only(@groups), proof_only(@fill))
   } else {
-    @write_out_of_line(edit field, number, width)
+    fall_back(edit field, width)
   }
-}
-
-// `simd` keeps the slow way from being inlined, which would slow all stamping by a tenth. `write`
-// doesn't share this, since the call would slow a wide field by as much.
-simd fn Format.write_out_of_line(self, edit field: [u8], number: u64, width: Size) {
-  proved require width <= field.size, width == @width(number)
-  claim every i, byte in field { byte == @field_byte(number, field.size, i) }
-
-  @write_by_loop(edit field, number, width)
 }
 
 // Sets the whole of `field` for a ticket that has no number. The word goes where a number would.

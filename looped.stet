@@ -27,6 +27,15 @@ fn Format.write_by_loop(self, edit field: [u8], number: u64, width: Size) {
   }
 }
 
+// The same, for stamping. `simd` keeps the loop from being inlined, which would slow all stamping
+// by a tenth. A single write doesn't use this, since the call would slow a wide field by as much.
+simd fn Format.write_by_loop_out_of_line(self, edit field: [u8], number: u64, width: Size) {
+  proved require width <= field.size, width == @width(number)
+  claim every i, byte in field { byte == @field_byte(number, field.size, i) }
+
+  @write_by_loop(edit field, number, width)
+}
+
 // Fills `text` with groups from the right. The leftmost takes the room that's left.
 inline fn write_grouped(edit text: [u8], number: u64, size: GroupSize, separator: Mark) {
   spec groups = Groups { size, separator }
