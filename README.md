@@ -140,7 +140,7 @@ A write takes the first of these ways that applies. They all give the same bytes
 
 | When | How | Time |
 |-|-|-|
-| Up to 12 digits and 16 bytes of text, in a field of up to 24 bytes, with no groups or groups of three or more | Eight bytes at a time (words.stet) | About 4 ns, or up to 7 ns for a text of under 8 bytes |
+| Up to 12 digits and 16 bytes of text, in a field of up to 24 bytes, with no groups or groups of three or more | Eight bytes at a time (blocks.stet) | About 4 ns, or up to 7 ns for a text of under 8 bytes |
 | Any other field of 16 to 32 bytes | Vector shuffles, with no branch on the number's length (shuffled.stet) | 11 to 14 ns |
 | Anything else | A loop over the groups (numbering.stet) | From 9 ns, by the number's length |
 

@@ -48,8 +48,8 @@ pub inline fn count(number: u64) -> Count {
   claim drop_digits(number, result) == 0
   claim result == 1 or drop_digits(number, result - 1) > 0
 
-  spare_bits = number.leading_zeros()
-  Int(lengths.fewest[spare_bits]) + Int(number >= lengths.power[spare_bits])
+  zero_bits = number.leading_zeros()
+  Int(lengths.fewest[zero_bits]) + Int(number >= lengths.power[zero_bits])
 }
 
 // Fills `run` with a number's last digits, and with leading zeros if it has too few. Returns the
@@ -112,11 +112,11 @@ inline fn put_pair(edit run: [u8], at: Size, pair: u64) {
   run.store_le16(at, pairs[pair])
 }
 
-// The functions below make digits in a word: a u64 that's read as eight bytes of text, with the
+// The functions below make digits in a block: a u64 that's read as eight bytes of text, with the
 // first in its low byte. A digit is its value there, and not yet a character, so the leading zeros
-// are empty bytes. The places in a word are counted from its right.
+// are empty bytes. The places in a block are counted from its right.
 
-// ORing this into a word turns its digits into characters.
+// ORing this into a block turns its digits into characters.
 pub const zeros: u64 = 0x3030_3030_3030_3030
 
 // `last_eight`, `last_four` and `last_pair` are only right for a short number, which has up to this
@@ -128,8 +128,8 @@ pub const short_limit = u64(10).pow(max_short_count)
 // number is known to be short, which saves time, but whoever reads it has to prove that it was.
 pub type Split { number: u64, low: u64, high: u64 }
 
-// The last digits, as a word.
-pub inline fn Split.word(self) -> u64 {
+// The last digits, as a block.
+pub inline fn Split.block(self) -> u64 {
   proved require @number < short_limit
 
   @low
@@ -160,9 +160,9 @@ pub inline fn all_twenty(number: u64) -> (u64, u64, u64) {
 
   // The parts are split off first, so that none has to wait for another's pairs.
   above = over_100_million(number)
-  low = last_eight(number - above * 100_000_000).word()
-  middle = last_eight(above).word()
-  high = last_four(over_100_million(above), 0).word()
+  low = last_eight(number - above * 100_000_000).block()
+  middle = last_eight(above).block()
+  high = last_four(over_100_million(above), 0).block()
   proof drop_eight(number)
   proof drop_eight(above)
   (low, middle, high)
@@ -206,8 +206,8 @@ inline fn last_pair(number: u64, place: Int) -> Split {
   Split { number, low, high: number.mul_high(hundredth) }
 }
 
-// A word for each fraction of 128, which ends with its pair. The bytes between the pairs are empty,
-// so a load that starts a few bytes late moves the pair left, with no need for a shift.
+// A block for each fraction of 128, which ends with its pair. The bytes between the pairs are
+// empty, so a load that starts a few bytes late moves the pair left, with no need for a shift.
 const spaced_pairs = make_spaced_pairs()
 
 fn make_spaced_pairs() -> [u8; 129 * 8] {
@@ -274,18 +274,18 @@ pub spec fn drop_digits(number: Int, times: Int) -> Int {
 // A number's digit at a place, which is counted from the right.
 pub spec fn digit(number: Int, place: Int) -> Int { drop_digits(number, place) % 10 }
 
-// The byte of a word that has `place` bytes to its right.
-pub spec fn byte_at(word: u64, place: Int) -> u8 {
+// The byte of a block that has `place` bytes to its right.
+pub spec fn byte_at(block: u64, place: Int) -> u8 {
   require 0 <= place < 8
 
-  byte_of(word, 7 - place)
+  byte_of(block, 7 - place)
 }
 
-// Whether a word has a number's last `count` digits, with `place` bytes to their right, and is
+// Whether a block has a number's last `count` digits, with `place` bytes to their right, and is
 // otherwise empty.
-pub spec fn has_digits(word: u64, number: Int, count: Int, place: Int) -> Bool {
+pub spec fn has_digits(block: u64, number: Int, count: Int, place: Int) -> Bool {
   every at in 0..8 {
-    byte_at(word, at) == if place <= at < place + count { digit(number, at - place) } else { 0 }
+    byte_at(block, at) == if place <= at < place + count { digit(number, at - place) } else { 0 }
   }
 }
 

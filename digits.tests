@@ -42,24 +42,26 @@ test "the largest numbers are written right" {
   }
 }
 
-fn expect_plain_word(number: u64) {
-  var word: u64 = 0, rest = number
+fn expect_plain_block(number: u64) {
+  var block: u64 = 0, rest = number
   for place in 0..8 {
-    word |= (rest % 10) << (56 - place * 8)
+    block |= (rest % 10) << (56 - place * 8)
     rest /= 10
   }
 
   split = last_eight(number)
-  expect (split.word(), split.rest()) == (word, rest)
+  expect (split.block(), split.rest()) == (block, rest)
 }
 
-test "every pair is right in every place of a word" {
-  for pair in 0..100 { expect_plain_word(u64(pair) * 1_010_101) }
+test "every pair is right in every place of a block" {
+  for pair in 0..100 { expect_plain_block(u64(pair) * 1_010_101) }
 }
 
 // The reciprocal's error grows with the number, so it would show first in these.
-test "the largest twelve-digit numbers make the right word" {
-  for below in 1..=10_000 { expect_plain_word(u64(10).pow(max_short_count) - u64(below)) }
+test "the largest twelve-digit numbers make the right block" {
+  for below in 1..=10_000 {
+    expect_plain_block(u64(10).pow(max_short_count) - u64(below))
+  }
 }
 
 test "the edge numbers make the right twenty digits" {

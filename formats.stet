@@ -6,7 +6,7 @@ import ./digits
 import ./padding { pad }
 import ./shuffled
 import ./texts { Align, GroupSize, Groups, Mark, Width, text_byte, text_width }
-import ./words
+import ./blocks
 
 // A number needs more bytes than its field has.
 pub data TooNarrow { needed: Int, available: Size }
@@ -29,11 +29,11 @@ pub type Format {
   widths: [Width; digits.max_count],
 
   // The same settings, worked out for each of the two fast ways to write.
-  layout: words.Layout,
+  layout: blocks.Layout,
   pattern: shuffled.Pattern,
 }
   claim every i, width in @widths { width == text_width(max(i + 1, @min_digits), @groups) }
-  claim @layout == words.Layout(@widths, @groups, @fill, @align)
+  claim @layout == blocks.Layout(@widths, @groups, @fill, @align)
   claim @pattern == shuffled.Pattern(@groups, @fill, @align)
 
 // A number gets leading zeros until it has `min_digits` digits. Those are grouped along with its
@@ -53,7 +53,7 @@ pub fn Format.new(
     widths[i] = if groups is some(g) { count + (count - 1) / g.size } else { count }
   }
 
-  layout = words.Layout(widths, groups, fill, align)
+  layout = blocks.Layout(widths, groups, fill, align)
   pattern = shuffled.Pattern(groups, fill, align)
   Format { min_digits, groups, fill, align, widths, layout, pattern }
 }
@@ -159,7 +159,7 @@ internal fn Format.write_blank(self, edit field: [u8], word: [u8]) {
 
 // The rest of this file is for the claims above and their proofs, and is never built.
 
-// Whether a write is of the usual kind, which has to go a word at a time.
+// Whether a write is of the usual kind, which has to go a block at a time.
 spec fn Format.is_usual(self, number: u64, field_size: Int) -> Bool {
   digits.count(number) <= 12
     and @width(number) <= 16

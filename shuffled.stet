@@ -10,8 +10,8 @@ import ./texts { Align, Groups, shows, text_byte }
 const chunk_size = 16
 const max_field = 2 * chunk_size
 
-// What a byte can pick from: the fill, the separator, a leading zero, a spare byte, and the twenty
-// digits. The rest is only there to make it a whole vector.
+// What a byte can pick from: the fill, the separator, a leading zero, an unused byte, and the
+// twenty digits. The rest is only there to make it a whole vector.
 type Source = [u8; 32]
 type Pick = u8 where it < 32
 
@@ -25,7 +25,7 @@ pub type Pattern {
   // The picks for the last bytes of an endless text, and then for the fill to its right.
   picks: [Pick; 2 * max_field],
 
-  // The first word of a source, if its digits are all zero.
+  // The first block of a source, if its digits are all zero.
   marks: u64,
   pub readonly align: Align,
 }

@@ -1,4 +1,4 @@
-// The lemmas for digits.stet, and the ones about digits and words that other modules use too.
+// The lemmas for digits.stet, and the ones about digits and blocks that other modules use too.
 
 part of digits
 
@@ -13,7 +13,7 @@ proof fn splits_join(first: Split, next: Split, count: Int, place: Int) {
   }
 }
 
-// ORing a number's next digits into a word of its last ones gives a word of both.
+// ORing a number's next digits into a block of its last ones gives a block of both.
 pub proof fn runs_join(low: u64, high: u64, number: Int, count: Int, more: Int, place: Int) {
   require count >= 0, more >= 0, place >= 0
   require has_digits(low, number, count, place)

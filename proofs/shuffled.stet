@@ -8,7 +8,7 @@ proof fn table_has_picks(groups: Groups?) {
   claim every i, pick in row { pick == text_pick(groups, max_field - 1 - i) }
 }
 
-// The three words that `write` stores put each digit where its pick looks for it.
+// The three blocks that `write` stores put each digit where its pick looks for it.
 proof fn source_is_right(
   source: Source,
   low: u64,

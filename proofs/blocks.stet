@@ -1,9 +1,9 @@
-// The lemmas for words.stet. The first few are about making a layout. The rest follow a write:
-// each word's digits are spread to their places, ORed into a blank, and rotated for a store.
+// The lemmas for blocks.stet. The first few are about making a layout. The rest follow a write:
+// each block's digits are spread to their places, ORed into a template, and rotated for a store.
 
-part of words
+part of blocks
 
-// How a blank takes its last bytes from the text, and the others from the fill.
+// How a template takes its last bytes from the text, and the others from the fill.
 proof fn mask_chooses(outside: u64, inside: u64, count: Int) {
   require 0 <= count <= 8
   claim every place in 0..8 {
@@ -18,9 +18,9 @@ proof fn masks_are_placed(first: Int, second: Int) {
   claim covers(last_bytes[second] & ~last_bytes[min(first + 1, 8)], first + 1, second)
 }
 
-// A word of zeros, with the one at `place` turned into a separator.
-spec fn marked(word: u64, separator: u8, place: Int) -> u64 {
-  if 0 <= place < 8 { word ^ (u64('0' ^ separator) <<% (56 - place * 8)) } else { word }
+// A block of zeros, with the one at `place` turned into a separator.
+spec fn marked(block: u64, separator: u8, place: Int) -> u64 {
+  if 0 <= place < 8 { block ^ (u64('0' ^ separator) <<% (56 - place * 8)) } else { block }
 }
 
 proof fn marks_are_placed(separator: u8, first: Int, second: Int) {
@@ -40,36 +40,36 @@ spec fn digit_place(groups: Groups?, after: Int) -> Int {
   if groups is some(g) { after - after / (g.size + 1) } else { after }
 }
 
-// Whether a word of a number's text has each of its digits in place, and nothing else.
-spec fn has_spread_digits(values: u64, number: u64, groups: Groups?, word: Int) -> Bool {
+// Whether a block of a number's text has each of its digits in place, and nothing else.
+spec fn has_spread_digits(values: u64, number: u64, groups: Groups?, block: Int) -> Bool {
   every place in 0..8 {
     byte_at(values, place)
-      == if is_separator(groups, word * 8 + place) {
+      == if is_separator(groups, block * 8 + place) {
         0
       } else {
-        digits.digit(number, digit_place(groups, word * 8 + place))
+        digits.digit(number, digit_place(groups, block * 8 + place))
       }
   }
 }
 
-// Where a word's digits come from. Its second separator is so far left that no digit of a short
+// Where a block's digits come from. Its second separator is so far left that no digit of a short
 // number has to move twice.
-proof fn digit_places(groups: Groups?, word: Int) {
-  require group_size(groups) >= 3, 0 <= word < 2
+proof fn digit_places(groups: Groups?, block: Int) {
+  require group_size(groups) >= 3, 0 <= block < 2
 
-  spec first = first_separator(groups, word)
-  spec second = second_separator(groups, word)
+  spec first = first_separator(groups, block)
+  spec second = second_separator(groups, block)
   claim first >= carried_by(groups)
   claim every place in 0..8 {
-    is_separator(groups, word * 8 + place) == (place == first or place == second)
+    is_separator(groups, block * 8 + place) == (place == first or place == second)
   }
 
   claim every place in 0..8 {
-    digit_place(groups, word * 8 + place)
-      == word * (8 - carried_by(groups)) + place - Int(place > first) - Int(place > second)
+    digit_place(groups, block * 8 + place)
+      == block * (8 - carried_by(groups)) + place - Int(place > first) - Int(place > second)
   }
 
-  claim second >= if word == 0 { 7 } else { carried_by(groups) + 5 }
+  claim second >= if block == 0 { 7 } else { carried_by(groups) + 5 }
 }
 
 proof fn spread_moves_bytes(spread: Spread, values: u64, first: Int, second: Int) {
@@ -93,18 +93,18 @@ proof fn spread_moves_bytes(spread: Spread, values: u64, first: Int, second: Int
   prove every place in 1..8 { byte_at(values >> 8, place) == byte_at(values, place - 1) }
 }
 
-proof fn mask_keeps(word: u64, mask: u64, from: Int, to: Int) {
+proof fn mask_keeps(block: u64, mask: u64, from: Int, to: Int) {
   require covers(mask, from, to)
   claim every place in 0..8 {
-    byte_at(word & mask, place) == if from <= place < to { byte_at(word, place) } else { 0 }
+    byte_at(block & mask, place) == if from <= place < to { byte_at(block, place) } else { 0 }
   }
 
   prove every place in 0..8 {
-    byte_at(word & mask, place) == byte_at(word, place) & byte_at(mask, place)
+    byte_at(block & mask, place) == byte_at(block, place) & byte_at(mask, place)
   }
 }
 
-proof fn last_word_is_spread(spread: Spread, low: u64, number: u64, groups: Groups?) {
+proof fn last_block_is_spread(spread: Spread, low: u64, number: u64, groups: Groups?) {
   require group_size(groups) >= 3, is_spread(spread, groups, 0)
   require digits.has_digits(low, number, 8, 0)
   claim has_spread_digits(spread.apply(low), number, groups, 0)
@@ -112,7 +112,7 @@ proof fn last_word_is_spread(spread: Spread, low: u64, number: u64, groups: Grou
   spread_moves_bytes(spread, low, first_separator(groups, 0), second_separator(groups, 0))
 }
 
-// Multiplying by `carry` leaves the digits that don't fit in word 0.
+// Multiplying by `carry` leaves the digits that don't fit in block 0.
 proof fn carry_keeps_digits(low: u64, number: u64, carried: Carried) {
   require digits.has_digits(low, number, 8, 0)
   claim digits.has_digits(
@@ -125,7 +125,7 @@ proof fn carry_keeps_digits(low: u64, number: u64, carried: Carried) {
   digits.digits_after_drop(number, 8 - carried)
 }
 
-proof fn first_word_is_spread(spread: Spread, kept: u64, next: u64, number: u64, groups: Groups?) {
+proof fn first_block_is_spread(spread: Spread, kept: u64, next: u64, number: u64, groups: Groups?) {
   spec carried = carried_by(groups)
 
   require group_size(groups) >= 3, is_spread(spread, groups, 1), number < digits.short_limit
@@ -144,7 +144,7 @@ proof fn first_word_is_spread(spread: Spread, kept: u64, next: u64, number: u64,
   spread_moves_bytes(spread, values, first_separator(groups, 1), second_separator(groups, 1))
 }
 
-// If a number has at most eight digits, those in word 1 are all to the right of its separators.
+// If a number has at most eight digits, those in block 1 are all to the right of its separators.
 proof fn carried_need_no_spread(values: u64, number: u64, groups: Groups?) {
   spec carried = carried_by(groups)
 
@@ -157,42 +157,42 @@ proof fn carried_need_no_spread(values: u64, number: u64, groups: Groups?) {
   prove digits.count(number) <= 8
 }
 
-// The digits land on the blank's zeros, and none lands on a separator or the fill.
-proof fn digits_fill_blank(layout: Layout, values: u64, number: u64, word: Int) {
-  require 0 <= word < 2, layout.can_spread
+// The digits land on the template's zeros, and none lands on a separator or the fill.
+proof fn digits_fill_template(layout: Layout, values: u64, number: u64, block: Int) {
+  require 0 <= block < 2, layout.can_spread
 
   spec groups = layout.given.groups
   spec width = layout.given.widths[digits.count(number) - 1]
-  spec blank = layout.blanks[word][digits.count(number) - 1]
+  spec template = layout.templates[block][digits.count(number) - 1]
 
   require width >= text_width(digits.count(number), groups)
-  require has_spread_digits(values, number, groups, word)
+  require has_spread_digits(values, number, groups, block)
 
   claim every place in 0..8 {
-    byte_at(values | blank, place)
-      == padded_byte(number, groups, layout.given.fill, width, word * 8 + place)
+    byte_at(values | template, place)
+      == padded_byte(number, groups, layout.given.fill, width, block * 8 + place)
   }
 
-  digits.or_goes_by_bytes(values, blank)
+  digits.or_goes_by_bytes(values, template)
   prove every place in 0..8 {
-    byte_at(values, place) | byte_at(blank, place)
-      == padded_byte(number, groups, layout.given.fill, width, word * 8 + place)
+    byte_at(values, place) | byte_at(template, place)
+      == padded_byte(number, groups, layout.given.fill, width, block * 8 + place)
   } by {
     digit_fills_byte(
       byte_at(values, place),
-      byte_at(blank, place),
+      byte_at(template, place),
       number,
       groups,
       layout.given.fill,
       width,
-      word * 8 + place,
+      block * 8 + place,
     )
   }
 }
 
 proof fn digit_fills_byte(
   value: u8,
-  blank: u8,
+  template: u8,
   number: u64,
   groups: Groups?,
   fill: u8,
@@ -207,15 +207,15 @@ proof fn digit_fills_byte(
       digits.digit(number, digit_place(groups, after))
     }
 
-  require blank == padded_byte(0, groups, fill, width, after)
-  claim value | blank == padded_byte(number, groups, fill, width, after)
+  require template == padded_byte(0, groups, fill, width, after)
+  claim value | template == padded_byte(number, groups, fill, width, after)
 
   digits.none_past_count(number)
 }
 
-proof fn rotation_goes_by_bytes(word: u64, count: Int) {
+proof fn rotation_goes_by_bytes(block: u64, count: Int) {
   require 0 <= count <= 24
   claim every k in 0..8 {
-    byte_of(word.rotate_left((count * 8) & 63), k) == byte_at(word, (count + 7 - k) % 8)
+    byte_of(block.rotate_left((count * 8) & 63), k) == byte_at(block, (count + 7 - k) % 8)
   }
 }
