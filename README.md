@@ -188,11 +188,11 @@ To check that stamping can't panic in your own build, put `claim never panics` o
 
 A write can't touch anything outside the field, since that slice is all that it's given.
 
-The proofs are about the source, so they trust the compiler to build it faithfully. "The right byte" means `field_byte`, or `blank_byte` for a blank, near the end of numbering.stet, and a position's serial is `due_at` in orders.stet. The lemmas are in proofs/, and you needn't read those to judge the claims.
+The proofs are about the source, so they trust the compiler to build it faithfully. "The right byte" means `field_byte`, or `spare_byte` for a blank, near the end of numbering.stet, and a position's serial is `due_at` in orders.stet. The lemmas are in proofs/, and you needn't read those to judge the claims.
 
 ## What's only tested
 - **That `field_byte` describes the layout that you'd expect.** The tests compare whole buffers with a plain version (plain.tests) for zero, the largest value, both sides of every power of ten and of two, every length of number in fields of up to 35 bytes, and generated cases.
-- **That `due_at` and `blank_byte` describe the orders and the blanks that you'd expect.** The tests compare small jobs, and their whole sheets, with a plain version that deals the serials out one at a time.
+- **That `due_at` and `spare_byte` describe the orders and the blanks that you'd expect.** The tests compare small jobs, and their whole sheets, with a plain version that deals the serials out one at a time.
 - **The machine code.** test/long_roll.stet compares 30 million serials with an odometer. test/reprints.stet compares a million random writes with repeated division, with any fill, separator and size of group, and checks the buffer around each field. test/long_job.stet reads three jobs of a million tickets back from their sheets, with their spares. test/optimized.sh runs all three scripts in an optimized build, which is the only kind that has vector instructions. On x86-64 a build has a second copy of its code for processors without AVX2, and test/older_processor.py runs them on that copy, given Linux and objdump. No check runs a build for another kind of machine.
 - **That `write`, `width` and `stamp` never divide.** test/no_division.py follows their calls in the machine code of probe/main.stet, in each processor's copy, and fails if an instruction or the source line behind it divides. It's skipped on a machine that isn't x86-64 or has no objdump. `Format(…)` does divide, to count separators in advance, and so do `Job(…)` and `find`.
 - **That a larger count doesn't slow `Job(…)` or `find`.** A test makes and searches a job of the largest count.

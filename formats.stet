@@ -146,10 +146,10 @@ inline fn Format.write_by_best_way<E>(
   }
 }
 
-// Sets the whole of `field` for a ticket that has no number. The word goes where a number would.
-internal fn Format.write_blank(self, edit field: [u8], word: [u8]) {
+// Sets the whole of `field` for a spare, which has no serial. The word goes where a number would.
+internal fn Format.write_spare(self, edit field: [u8], word: [u8]) {
   proved require word.size <= field.size
-  claim every i, byte in field { byte == @blank_byte(word, field.size, i) }
+  claim every i, byte in field { byte == @spare_byte(word, field.size, i) }
 
   pad(edit field, @fill)
   if word.is_empty() { return }  // Even a copy of no bytes costs a call.
@@ -177,8 +177,8 @@ internal spec fn Format.field_byte(self, number: u64, field_size: Int, index: In
   }
 }
 
-// The byte that belongs at an index of a field that has a word in place of a number.
-internal spec fn Format.blank_byte(self, word: [u8], field_size: Int, index: Int) -> Int {
+// The byte that belongs at an index of a spare's field.
+internal spec fn Format.spare_byte(self, word: [u8], field_size: Int, index: Int) -> Int {
   end = if @align == :left { word.size } else { field_size }
   if end - word.size <= index < end { word[word.size - (end - index)] } else { @fill }
 }

@@ -88,7 +88,7 @@ fn expect_plain_field(style: plain.Style, number: u64, size: Size) {
   }
 }
 
-// Tries a field that's one byte short, one that's just right, and one with room to spare.
+// Tries a field that's one byte short, one that's just right, and one with room left over.
 fn expect_plain_fields(style: plain.Style, number: u64) {
   needed = plain.text(style, number).size
   for size in [needed - 1, needed, needed + 3] { expect_plain_field(style, number, size) }

@@ -70,11 +70,12 @@ pub type Job { plan: Plan, sheet_size: Size, positions: List<List<Field>>, word:
     are_apart(@positions),
     are_wide_enough(@positions, @plan),
     have_room(@positions, @plan, @word),
-    not (has_digit(@word) and has_blank_before(@plan, @positions.size))
+    not (has_digit(@word) and has_spare_before(@plan, @positions.size))
 
-// Each of `positions` is one ticket on a sheet, and lists the fields that show its serial. Where
-// a position is blank, they show `word`, such as "VOID", which is in the press's character set.
-// A word that would be shown can't have a digit, or a spare could pass for a numbered ticket.
+// Each of `positions` is one ticket on a sheet, and lists the fields that show its serial. A spare
+// is a position that has no serial on some sheet. There its fields show `word`, such as "VOID",
+// which is in the press's character set. A word that would be shown can't have a digit, or a spare
+// could pass for a numbered ticket.
 pub fn Job.new(
   first: u64,
   count: u64,
@@ -113,7 +114,7 @@ pub fn Job.new(
       and are_wide_enough(given, plan)
       and have_room(given, plan, word)
       and has_digit(word)
-      and is_first_blank(given, plan, id)
+      and is_first_spare(given, plan, id)
   }
 
   claim if succeeds {
@@ -134,7 +135,7 @@ pub fn Job.new(
   if find_overlap(positions) is some((one, other)) { fail :shared_byte(one, other) }
   if find_narrow(positions, plan) is some((id, sizes)) { fail :too_narrow(id, sizes) }
   if find_no_room(positions, plan, word) is some((id, sizes)) { fail :word_too_long(id, sizes) }
-  if word.any(byte => byte.is_digit()) and find_blank(plan) is some(position) {
+  if word.any(byte => byte.is_digit()) and find_spare(plan) is some(position) {
     fail :word_has_digit(FieldId { position, field: 0 })
   }
 
@@ -187,7 +188,7 @@ inline fn Field.stamp(self, edit buffer: [u8], serial: u64?, word: [u8]) {
   if serial is some(number) {
     @format.write_fitting(edit bytes, number)
   } else {
-    @format.write_blank(edit bytes, word)
+    @format.write_spare(edit bytes, word)
   }
 }
 
@@ -281,7 +282,7 @@ fn find_no_room(positions: [List<Field>], plan: Plan, word: [u8]) -> (FieldId, T
   }
 
   for p, fields in positions {
-    if not plan.is_ever_blank(p) { continue }
+    if not plan.is_ever_spare(p) { continue }
     for f, field in fields {
       if word.size > field.size {
         return (
@@ -295,13 +296,13 @@ fn find_no_room(positions: [List<Field>], plan: Plan, word: [u8]) -> (FieldId, T
   none
 }
 
-// Returns the first position that's blank on any sheet.
-fn find_blank(plan: Plan) -> Size? {
-  claim if result is some(p) { p < plan.position_count and plan.is_ever_blank(p) }
-  claim not has_blank_before(plan, result else plan.position_count)
+// Returns the first position that's a spare on any sheet.
+fn find_spare(plan: Plan) -> Size? {
+  claim if result is some(p) { p < plan.position_count and plan.is_ever_spare(p) }
+  claim not has_spare_before(plan, result else plan.position_count)
 
   for p in 0..plan.position_count {
-    if plan.is_ever_blank(p) { return p }
+    if plan.is_ever_spare(p) { return p }
   }
 
   none
@@ -324,7 +325,7 @@ spec fn Field.shows(self, buffer: [u8], serial: u64?, word: [u8]) -> Bool {
       == if serial is some(number) {
         @format.field_byte(number, @size, i - @offset)
       } else {
-        @format.blank_byte(word, @size, i - @offset)
+        @format.spare_byte(word, @size, i - @offset)
       }
   }
 }
@@ -410,7 +411,7 @@ spec fn is_first_narrow(
 // Whether the word fits in each field that would show it.
 spec fn have_room(positions: [List<Field>], plan: Plan, word: [u8]) -> Bool {
   every p, fields in positions {
-    every field in fields { not plan.is_ever_blank(p) or word.size <= field.size }
+    every field in fields { not plan.is_ever_spare(p) or word.size <= field.size }
   }
 }
 
@@ -423,7 +424,7 @@ spec fn is_first_without_room(
 ) -> Bool {
   if not has_field(positions, id) { return false }
   fields = positions[id.position]
-  plan.is_ever_blank(id.position)
+  plan.is_ever_spare(id.position)
     and sizes.needed == word.size
     and sizes.available == fields[id.field].size
     and sizes.needed > sizes.available
@@ -435,15 +436,15 @@ spec fn has_digit(word: [u8]) -> Bool {
   any byte in word { '0' <= byte <= '9' }
 }
 
-// Whether a lower position than this one is blank on any sheet.
-spec fn has_blank_before(plan: Plan, position: Size) -> Bool {
-  any p in 0..position { plan.is_ever_blank(p) }
+// Whether a lower position than this one is a spare on any sheet.
+spec fn has_spare_before(plan: Plan, position: Size) -> Bool {
+  any p in 0..position { plan.is_ever_spare(p) }
 }
 
-spec fn is_first_blank(positions: [List<Field>], plan: Plan, id: FieldId) -> Bool {
+spec fn is_first_spare(positions: [List<Field>], plan: Plan, id: FieldId) -> Bool {
   has_field(positions, id)
-    and plan.is_ever_blank(id.position)
-    and not has_blank_before(plan, id.position)
+    and plan.is_ever_spare(id.position)
+    and not has_spare_before(plan, id.position)
     and id.field == 0
 }
 

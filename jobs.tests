@@ -45,7 +45,7 @@ test "a field only has to fit the serials that it gets" {
   )
 }
 
-test "a field of no bytes shares none, and does for a position that's always blank" {
+test "a field of no bytes shares none, and does for a position that's always a spare" {
   expect refusal(1, 1, [[at(0, 5)], [at(each(0, 2, 10), 0)]]) is none
   expect Job(1, 2, 10, :across, [[at(0, 5)], [at(2, 0)]]) fails :too_narrow(_, _)
   expect refusal(1, 1, [[at(0, 5)], [at(11, 0)]]) == "position 1, field 0 reaches outside the sheet"
@@ -142,7 +142,7 @@ test "the last sheet may fill its fields exactly" {
   expect Job(1, 18, 3, books_of(1), [[at(0, 1)], [at(1, 2)]]).stamped(8) == "918"
 }
 
-test "a position is blank after the largest serial" {
+test "a position is a spare after the largest serial" {
   job = Job(1, largest, 40, books_of(10), [[at(0, 20)], [at(20, 20)]])
   expect job.stamped(9_223_372_036_854_775_804) == " 922337203685477580518446744073709551615"
   expect job.stamped(9_223_372_036_854_775_805) == " 9223372036854775806                    "
@@ -177,7 +177,7 @@ fn too_long(position: Size, field: Size, needed: Size, available: Size) -> BadJo
   :word_too_long(FieldId { position, field }, TooLong { needed, available })
 }
 
-test "a word that's too long is refused, unless there's no blank" {
+test "a word that's too long is refused, unless there's no spare" {
   expect stubs_and_tickets("NO SALE") fails too_long(1, 0, 7, 5)
   expect stubs_and_tickets("NO SALE", count: 4).stamped(1) == "1000.#*1,000#1002.#*1,002#"
   expect "{too_long(1, 0, 7, 5)}"
@@ -195,7 +195,7 @@ fn one_narrow_of_three(first: u64, count: u64, order: Order, word: [u8]) -> Job 
   Job(first, count, 9, order, positions, word)
 }
 
-test "a position that's never blank needs no room for the word" {
+test "a position that's never a spare needs no room for the word" {
   across = one_narrow_of_three(1, 4, :across, "VOID")
   expect across.stamped(0) == "1...2...3" and across.stamped(1) == "4VOIDVOID"
   stacked = one_narrow_of_three(1, 4, books_of(1), "VOID")
@@ -263,7 +263,7 @@ test "a word with no digit is stamped as it stands, even with a control byte" {
   expect from_two("VOID\n").stamped(0) == "    0002   VOID\n"
 }
 
-test "a word may have a digit if there's no blank" {
+test "a word may have a digit if there's no spare" {
   expect from_two("0002", count: 2).stamped(0) == "    0002       3"
   expect from_two("0002", count: 0).sheet_count() == 0
   expect stubs_and_tickets("1000", count: 4).stamped(1) == "1000.#*1,000#1002.#*1,002#"
@@ -291,7 +291,7 @@ test "a short word is refused exactly when its field would show a digit" {
   }
 
   size = each(4, 6)
-  blank = PlainField { id: FieldId { position: 1, field: 0 }, offset: 1, size, style }.real()
+  spare = PlainField { id: FieldId { position: 1, field: 0 }, offset: 1, size, style }.real()
 
   var words: List<List<u8>> = [[]]
   for _ in 0..4 {
@@ -303,7 +303,7 @@ test "a short word is refused exactly when its field would show a digit" {
       word = longest[..word_size]
       shown = plain.filled_out(style, word, size) else panic("the word doesn't fit")
       var refused: BadJob? = none
-      _ = Job(1, 1, 7, :across, [[at(0, 1)], [blank]], word) catch e { refused = e }
+      _ = Job(1, 1, 7, :across, [[at(0, 1)], [spare]], word) catch e { refused = e }
       expect refused == if plain.has_digit(shown) { digit_at(1) } else { none }
     }
   }
@@ -363,14 +363,14 @@ fn plain_refusal(fields: [PlainField], sheets: [List<u64?>], word: [u8]) -> BadJ
     }
   }
 
-  blanks = fields.filter(field => sheets.any(sheet => sheet[field.id.position] is none))
-  for field in blanks {
+  spares = fields.filter(field => sheets.any(sheet => sheet[field.id.position] is none))
+  for field in spares {
     if word.size > field.size {
       return :word_too_long(field.id, TooLong { needed: word.size, available: field.size })
     }
   }
 
-  for field in blanks {
+  for field in spares {
     if plain.has_digit(word) { return :word_has_digit(field.id) }
   }
 

@@ -50,13 +50,13 @@ pub fn Plan.of(first: u64, count: u64, order: Order, position_count: PositionCou
   Plan { first, count, order, position_count, sheet_count }
 }
 
-// Returns none if the position is blank on that sheet.
+// Returns none if the position is a spare on that sheet.
 pub inline fn Plan.serial_at(self, sheet: u64, position: Size) -> u64? {
   claim (result is not none) == @has(@due_at(sheet, position))
   claim if result is some(serial) { serial == @due_at(sheet, position) }
 
   // The count of sheets does for the stacks' depth. They differ only if the first stack holds every
-  // serial, and then either leaves the others blank.
+  // serial, and then either makes spares of the others.
   index = match @order {
     :across => i128(sheet) * @position_count + position
     :cut_and_stack(_) => i128(position) * @sheet_count + sheet
@@ -65,7 +65,7 @@ pub inline fn Plan.serial_at(self, sheet: u64, position: Size) -> u64? {
   if index < @count { @first + u64(index) } else { none }
 }
 
-// Returns the largest serial that a position gets, or none if it's blank on every sheet.
+// Returns the largest serial that a position gets, or none if it's a spare on every sheet.
 pub fn Plan.largest_at(self, position: Size) -> u64? {
   claim if result is some(largest) {
     @has(largest) and any sheet in 0..@sheet_count { @due_at(sheet, position) == largest }
@@ -87,8 +87,8 @@ pub fn Plan.largest_at(self, position: Size) -> u64? {
   @serial_at(last_sheet, position)
 }
 
-// Whether a position is blank on any sheet. Its serials only grow, so the last sheet tells.
-pub fn Plan.is_ever_blank(self, position: Size) -> Bool {
+// Whether a position is a spare on any sheet. Its serials only grow, so the last sheet tells.
+pub fn Plan.is_ever_spare(self, position: Size) -> Bool {
   claim result == any sheet in 0..@sheet_count { not @has(@due_at(sheet, position)) }
 
   @sheet_count > 0 and @serial_at(@sheet_count - 1, position) is none
@@ -116,7 +116,7 @@ pub fn Plan.find(self, serial: u64) -> Place? {
 // Whether a number is one of the plan's serials.
 pub spec fn Plan.has(self, number: Int) -> Bool { @first <= number < @first + @count }
 
-// The number that the order gives a position. It's blank if that's past the last serial.
+// The number that the order gives a position. It's a spare if that's past the last serial.
 pub spec fn Plan.due_at(self, sheet: Int, position: Int) -> Int {
   match @order {
     :across => @first + sheet * @position_count + position

@@ -8,7 +8,7 @@ fn planned(first: u64, count: u64, order: Order, positions: PositionCount) -> Pl
   Plan.of(first, count, order, positions) else panic("the serials pass 64 bits")
 }
 
-// A sheet's serials, with a dash for a blank.
+// A sheet's serials, with a dash for a spare.
 fn Plan.shown(self, sheet: u64) -> Text {
   List
     .filled_by(@position_count, position => {
@@ -46,7 +46,7 @@ test "the last serial may be the largest value, and no more" {
   expect Plan.of(largest, 2, :across, 1) is none
 }
 
-test "a blank position doesn't wrap around to an early serial" {
+test "a spare doesn't wrap around to an early serial" {
   expect planned(0, largest, :across, 7).shown(largest / 7) == "18446744073709551614 - - - - - -"
   expect planned(0, largest, books_of(1 << 63), 4).shown(0) == "0 9223372036854775808 - -"
   expect planned(0, largest, books_of(largest - 1), 3).shown(2) == "2 - -"
@@ -65,7 +65,7 @@ test "every small plan matches the plain version" {
     expect plan.find(first -% 1) is none and plan.find(first +% u64(count)) is none
     for position in 0..positions {
       expect plan.largest_at(position) == sheets.filter_map(serials => serials[position]).max()
-      expect plan.is_ever_blank(position) == sheets.any(serials => serials[position] is none)
+      expect plan.is_ever_spare(position) == sheets.any(serials => serials[position] is none)
       for sheet, serials in sheets {
         expect plan.serial_at(u64(sheet), position) == serials[position]
         if serials[position] is some(serial) {

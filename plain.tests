@@ -59,14 +59,14 @@ pub fn filled_out(style: Style, shown: [u8], size: Size) -> List<u8>? {
 
 pub fn has_digit(bytes: [u8]) -> Bool { "0123456789".bytes.any(digit => bytes.has(digit)) }
 
-// Each sheet's serials, with none for a blank. They're dealt out one at a time, as a clerk would,
+// Each sheet's serials, with none for a spare. They're dealt out one at a time, as a clerk would,
 // and not worked out. A `book_size` of 0 means across.
 pub fn sheets(first: u64, count: Size, positions: Size, book_size: Size) -> List<List<u64?>> {
   var depth = 0
   while depth * positions < count { depth += max(book_size, 1) }
 
-  blank: u64? = none
-  var dealt = List.filled(min(depth, count), List.filled(positions, blank))
+  spare: u64? = none
+  var dealt = List.filled(min(depth, count), List.filled(positions, spare))
   var sheet = 0, position = 0
   for done in 0..count {
     dealt[sheet][position] = first + u64(done)

@@ -7,7 +7,7 @@ import ./digits
 // number. For leading zeros, use `min_digits`.
 pub type Mark = u8 where not it.is_digit(), "can't be a digit"
 
-// Which end of a field the number goes to, if there's room to spare.
+// Which end of a field the number goes to, if there's room left over.
 pub type Align = left | right
 
 // Puts `separator` between groups of `size` digits, which are counted from the right.

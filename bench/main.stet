@@ -15,16 +15,16 @@ fn time(name: Str, format: Format, field_size: Size, number_at: fn(u64) -> u64) 
   report(name, Clock.monotonic() - start, serials, sheet[..field_size])
 }
 
-// The smallest job makes a format, and writes one serial with it.
+// The smallest use makes a format, and writes one serial with it.
 fn time_single_use() {
-  jobs = serials / 10
+  formats = serials / 10
   var field = [u8(' '); 16]
   start = Clock.monotonic()
-  for i in 0..jobs {
+  for i in 0..formats {
     Format(min_digits: i % 8, groups: Groups { size: 3 + i % 2 }).write(edit field, u64(i))
   }
 
-  report("single use", Clock.monotonic() - start, jobs, field)
+  report("single use", Clock.monotonic() - start, formats, field)
 }
 
 fn report(name: Str, elapsed: Duration, count: Int, sample: [u8]) {

@@ -3,8 +3,8 @@
 import cli
 import numbering { Align, Format, GroupSize, Groups, Mark }
 
-// The job's settings. They're read at run time, so that the compiler can't fold them into a write.
-data Job {
+// The run's settings. They're read at run time, so that the compiler can't fold them into a write.
+data Run {
   rolls: Size = 50,
   roll_size: u32 = 10_000_000,
   reprints: Size = 50_000_000,
@@ -20,7 +20,7 @@ data Job {
   star: Mark = '*',
 }
 
-Job is cli.Cli {
+Run is cli.Cli {
   stub_align as "--stub-align", ticket_align as "--ticket-align"
 }
 
@@ -90,26 +90,26 @@ fn print_reprints(edit sheet: [u8], format: Format, count: Size) -> u64 {
 }
 
 fn main() -> u8 {
-  job = cli.read<Job>("press_run") catch e { return cli.report(e) }
-  dashes = Groups { size: job.stub_group, separator: job.dash }
-  commas = Groups { size: job.ticket_group, separator: job.comma }
-  stub = Format(job.stub_digits, dashes, job.space, job.stub_align)
-  padded = Format(job.padded_digits, none, job.space, job.ticket_align)
-  starred = Format(groups: commas, fill: job.star, align: job.ticket_align)
-  thousands = Format(groups: commas, fill: job.space, align: job.ticket_align)
+  run = cli.read<Run>("press_run") catch e { return cli.report(e) }
+  dashes = Groups { size: run.stub_group, separator: run.dash }
+  commas = Groups { size: run.ticket_group, separator: run.comma }
+  stub = Format(run.stub_digits, dashes, run.space, run.stub_align)
+  padded = Format(run.padded_digits, none, run.space, run.ticket_align)
+  starred = Format(groups: commas, fill: run.star, align: run.ticket_align)
+  thousands = Format(groups: commas, fill: run.space, align: run.ticket_align)
 
   var sheet = List.filled(tickets_per_sheet * pitch, u8(' '))
   var checksum: u64 = 0
   start = Clock.monotonic()
-  for roll in 0..job.rolls {
+  for roll in 0..run.rolls {
     // The rolls start at 1, 12, 123 and so on, and each start gets both kinds of ticket.
     first = 123_456_789_012 / powers_of_ten[11 - roll / 2 % 12]
     (ticket, size) = if roll % 2 == 0 { (padded, padded_size) } else { (starred, starred_size) }
-    checksum +%= print_roll(edit sheet, stub, ticket, size, first, job.roll_size)
+    checksum +%= print_roll(edit sheet, stub, ticket, size, first, run.roll_size)
   }
 
   rolls_end = Clock.monotonic()
-  checksum +%= print_reprints(edit sheet, thousands, job.reprints)
+  checksum +%= print_reprints(edit sheet, thousands, run.reprints)
   Log.line(
     "rolls {(rolls_end - start).ms()} ms, reprints {(Clock.monotonic() - rolls_end).ms()} ms"
   )

@@ -28,7 +28,7 @@ Run is cli.Cli { void as "--void WORD" }
 fn word_of(void: cli.AnyText?) -> List<u8> { system.raw_name_bytes(void?.text() else "") }
 
 // The stub's serial goes in place of the S's, and the ticket's in place of the T's.
-const blank_ticket = """
+const artwork = """
   .--------------------.----------------------------------.
   | STUB               :   * *  HARVEST FAIR RAFFLE  * *  |
   | Name _____________ :      Keep this half to claim     |
@@ -37,11 +37,11 @@ const blank_ticket = """
 
   """
 
-const stub_at = blank_ticket.find_bytes("SSS") else panic("the stub has no field")
+const stub_at = artwork.find_bytes("SSS") else panic("the stub has no field")
 const stub_size = 14
 const stub_format = Format(min_digits: 8, groups: Groups { size: 4, separator: '-' }, align: :left)
 
-const ticket_at = blank_ticket.find_bytes("TTT") else panic("the ticket has no field")
+const ticket_at = artwork.find_bytes("TTT") else panic("the ticket has no field")
 const ticket_size = 16
 const ticket_format = Format(groups: Groups { size: 3, separator: ',' }, fill: '*')
 
@@ -51,7 +51,7 @@ fn stamp(edit buffer: [u8], number: u64) {
 }
 
 fn print_roll(run: Run, print: fn([u8]) fails io.Error) -> u8 {
-  var buffer = copy blank_ticket.bytes
+  var buffer = copy artwork.bytes
   for offset in 0..run.count {
     number = run.first + offset
     stamp(edit buffer, number) catch e {
@@ -67,7 +67,7 @@ fn print_roll(run: Run, print: fn([u8]) fails io.Error) -> u8 {
 
 // The tickets on a sheet are one under another, since each ends with a newline.
 fn fields_at(position: Size) -> List<Field> {
-  top = position * blank_ticket.size
+  top = position * artwork.size
   [
     Field { offset: top + stub_at, size: stub_size, format: stub_format },
     Field { offset: top + ticket_at, size: ticket_size, format: ticket_format },
@@ -75,7 +75,7 @@ fn fields_at(position: Size) -> List<Field> {
 }
 
 fn print_sheets(run: Run, up: Up, print: fn([u8]) fails io.Error) -> u8 {
-  var buffer = blank_ticket.repeat(up).into_bytes()
+  var buffer = artwork.repeat(up).into_bytes()
   order: Order = if run.book is some(size) { :cut_and_stack(Books { size }) } else { :across }
   word = word_of(run.void)
   job = Job(run.first, run.count, buffer.size, order, List.filled_by(up, fields_at), word) catch e {
