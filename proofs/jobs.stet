@@ -1,4 +1,4 @@
-// The lemmas for jobs.stet, and the terms that only its helpers' proofs use.
+// The lemmas for jobs.stet and stamping.stet, and the terms that only their helpers' proofs use.
 
 part of jobs
 
