@@ -265,6 +265,11 @@ spec fn has_field(positions: [List<Field>], id: FieldId) -> Bool {
   id.position < positions.size and id.field < positions[id.position].size
 }
 
+// Whether this comes before field `f` of position `p`.
+spec fn FieldId.is_before(self, p: Int, f: Int) -> Bool {
+  @position < p or @position == p and @field < f
+}
+
 spec fn Field.end(self) -> Int { @offset + @size }
 
 spec fn are_inside(positions: [List<Field>], sheet_size: Size) -> Bool {

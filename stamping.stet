@@ -67,11 +67,14 @@ spec fn Field.shows(self, buffer: [u8], serial: u64?, word: [u8]) -> Bool {
   }
 }
 
-// Whether each field that comes before field `f` of position `p` shows its position's serial.
+// Whether each field that comes before field `f` of position `p` shows its position's serial, or
+// the job's word on a spare.
 spec fn Job.is_stamped(self, sheet: u64, buffer: [u8], p: Int, f: Int) -> Bool {
   every q, fields in @positions {
     every g, field in fields {
-      if q < p or q == p and g < f { field.shows(buffer, @plan.serial_at(sheet, q), @word) }
+      if (FieldId { position: q, field: g }).is_before(p, f) {
+        field.shows(buffer, @plan.serial_at(sheet, q), @word)
+      }
     }
   }
 }

@@ -9,15 +9,11 @@ spec fn are_spans_before(spans: [Span], positions: [List<Field>], p: Int, f: Int
     and spans.all_distinct(span => span.id)
     and every q, fields in positions {
       every g, field in fields {
-        if field.size > 0 and (q < p or q == p and g < f) {
+        if field.size > 0 and (FieldId { position: q, field: g }).is_before(p, f) {
           any span in spans { span.id.position == q and span.id.field == g }
         }
       }
     }
-}
-
-spec fn FieldId.is_before(self, p: Int, f: Int) -> Bool {
-  @position < p or @position == p and @field < f
 }
 
 spec fn Span.is_of(self, positions: [List<Field>]) -> Bool {
