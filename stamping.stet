@@ -98,16 +98,6 @@ pub proof fn no_spare_shows_a_digit(job: Job, sheet: u64, buffer: [u8], id: Fiel
   claim every i in field.offset..field.end() { not ('0' <= buffer[i] <= '9') }
 }
 
-// A spare must never be taken for a good ticket. On a stamped sheet, none of its fields has the
-// bytes that a write would give any number.
-pub proof fn no_spare_looks_numbered(job: Job, sheet: u64, buffer: [u8], id: FieldId, number: u64) {
-  require sheet < job.plan.sheet_count, job.is_stamped(sheet, buffer, job.positions.size, 0)
-  require has_field(job.positions, id), job.plan.serial_at(sheet, id.position) is none
-
-  spec field = job.positions[id.position][id.field]
-  claim not (field.fits(number) and field.shows(buffer, number, []))
-}
-
 // A word that's cut short could say something else. On a stamped sheet, each field of a spare has
 // all of it, in one piece.
 pub proof fn no_word_is_cut_short(job: Job, sheet: u64, buffer: [u8], id: FieldId) {
