@@ -1,3 +1,4 @@
+import ./helpers { format_of }
 import ./plain
 
 fn written(format: Format, number: u64, size: Size) -> Text {
@@ -59,17 +60,7 @@ test "a digit can't be a mark" {
 // Writes a number in the middle of a buffer, and compares the whole buffer with the plain
 // version's.
 fn expect_plain_field(style: plain.Style, number: u64, size: Size) {
-  format = Format(
-    min_digits: style.min_digits,
-    groups: if style.group_size == 0 {
-      none
-    } else {
-      Groups { size: style.group_size, separator: style.separator }
-    },
-    fill: style.fill,
-    align: if style.is_left_aligned { :left } else { :right },
-  )
-
+  format = format_of(style)
   needed = plain.text(style, number).size
   expect format.width(number) == needed
 

@@ -1,11 +1,8 @@
 import random { Rng }
-import ./orders { BookSize, Books }
+import ./helpers { books_of, format_of, largest, order_of }
 import ./plain
 import ./texts { Groups }
 
-const largest = u64.max_value()
-
-fn books_of(size: BookSize) -> Order { :cut_and_stack(Books { size }) }
 fn at(offset: Size, size: Size) -> Field { Field { offset, size } }
 
 // Why a job on a sheet of 10 bytes is refused.
@@ -291,7 +288,7 @@ test "a short word is refused exactly when its field would show a digit" {
   }
 
   size = each(4, 6)
-  spare = PlainField { id: FieldId { position: 1, field: 0 }, offset: 1, size, style }.real()
+  spare = Field { offset: 1, size, format: format_of(style) }
 
   var words: List<List<u8>> = [[]]
   for _ in 0..4 {
@@ -336,21 +333,6 @@ fn scattered_fields(edit rng: Rng, positions: Size, serial: u64) -> List<PlainFi
   }
 
   fields
-}
-
-fn PlainField.real(self) -> Field {
-  format = Format(
-    min_digits: @style.min_digits,
-    groups: if @style.group_size == 0 {
-      none
-    } else {
-      Groups { size: @style.group_size, separator: @style.separator }
-    },
-    fill: @style.fill,
-    align: if @style.is_left_aligned { :left } else { :right },
-  )
-
-  Field { offset: @offset, size: @size, format }
 }
 
 // Tries each field with every serial that it gets, and then with the word if it gets that.
@@ -408,9 +390,12 @@ test "jobs near each power of ten match the plain version, stamped backwards" (s
     }
 
     var positions = List.filled(up, List<Field>())
-    for field in fields { positions[field.id.position].push(field.real()) }
-    order: Order = if book_size == 0 { :across } else { books_of(u64(book_size)) }
-    job = Job(first, u64(count), slots * slot_size, order, positions, word) catch e {
+    for field in fields {
+      real = Field { offset: field.offset, size: field.size, format: format_of(field.style) }
+      positions[field.id.position].push(real)
+    }
+
+    job = Job(first, u64(count), slots * slot_size, order_of(book_size), positions, word) catch e {
       expect plain_refusal(fields, sheets, word) == e
       continue
     }

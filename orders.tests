@@ -1,8 +1,5 @@
+import ./helpers { books_of, largest, order_of }
 import ./plain
-
-const largest = u64.max_value()
-
-fn books_of(size: BookSize) -> Order { :cut_and_stack(Books { size }) }
 
 fn planned(first: u64, count: u64, order: Order, positions: PositionCount) -> Plan {
   Plan.of(first, count, order, positions) else panic("the serials pass 64 bits")
@@ -56,10 +53,9 @@ test "a spare doesn't wrap around to an early serial" {
 test "every small plan matches the plain version" {
   positions = each(1..=6)
   book_size = each(0, 1, 2, 3, 5, 7, 50)
-  order: Order = if book_size == 0 { :across } else { books_of(u64(book_size)) }
   first: u64 = each(0, 95, largest - 39)
   for count in 0..=40 {
-    plan = planned(first, u64(count), order, positions)
+    plan = planned(first, u64(count), order_of(book_size), positions)
     sheets = plain.sheets(first, count, positions, book_size)
     expect plan.sheet_count == u64(sheets.size)
     expect plan.find(first -% 1) is none and plan.find(first +% u64(count)) is none
