@@ -1,42 +1,53 @@
 import system { FakeEnv, FakeLog, FakeStdout }
 
-test "the roll passes a million, and stub and ticket agree"
-    with Env = FakeEnv { arguments: ["--count", "2"] }, Log = FakeLog.new() {
-  var stdout = FakeStdout.new()
-  code = with Stdout, Console = edit stdout { main() }
-  expect code == 0
-  expect stdout.out.utf8_lossy().lines().filter(line => line.contains("No.")).join("\n") == """
+data Outcome { code: u8, printed: Text = "", logged: List<Text> = [] }
+
+fn run_demo(arguments: Str, void: Str? = none, is_output_lost: Bool = false) -> Outcome {
+  var stdout = FakeStdout { lost: is_output_lost }, log = FakeLog.new()
+  var env = FakeEnv { arguments: arguments.words().map(argument => copy argument) }
+  if void is some(word) { env.arguments.append(["--void", word]) }
+  code = with Env = take env, Log = edit log, Stdout, Console = edit stdout { main() }
+  Outcome { code, printed: stdout.out.utf8_lossy(), logged: log.lines }
+}
+
+test "the roll passes a million, and stub and ticket agree" {
+  outcome = run_demo("--count 2")
+  expect outcome.code == 0
+  expect outcome.printed.lines().filter(line => line.contains("No.")).join("\n") == """
     | No. 0099-9999      :       No. *********999,999       |
     | No. 0100-0000      :       No. *******1,000,000       |
     """
 }
 
-test "the press stops at a serial that won't fit"
-    with Env = FakeEnv { arguments: ["--first", "999999999999"] }, Log = FakeLog.new() {
-  var stdout = FakeStdout.new()
-  code = with Stdout, Console = edit stdout { main() }
-  expect code == 1
-  expect stdout.out.utf8_lossy().lines().size == 5
-  expect Log.lines == [
+test "a roll may start at zero" {
+  outcome = run_demo("--first 0 --count 1")
+  expect outcome.code == 0 and outcome.printed.lines().size == 5
+  expect outcome.printed.contains("| No. 0000-0000      :       No. ***************0       |")
+}
+
+test "a roll may start at the largest value, though it won't fit" {
+  expect run_demo("--first 18446744073709551615 --count 0") == Outcome { code: 0 }
+  expect run_demo("--first 18446744073709551615 --count 1") == Outcome {
+    code: 1,
+    logged: [
+      "the press stopped at ticket 18446744073709551615: the number needs 24 bytes, and its field has 14",
+    ],
+  }
+}
+
+test "the press stops at a serial that won't fit" {
+  outcome = run_demo("--first 999999999999")
+  expect outcome.code == 1
+  expect outcome.printed.lines().size == 5
+  expect outcome.logged == [
     "the press stopped at ticket 1000000000000: the number needs 16 bytes, and its field has 14",
   ]
 }
 
-test "lost tickets are reported even if the press then stops at a serial"
-    with Env = FakeEnv { arguments: ["--first", "999999999999"] }, Log = FakeLog.new() {
-  code = with Stdout, Console = FakeStdout { lost: true } { main() }
-  expect code == 101
-  expect Log.lines.last() == "The program couldn't write its standard output."
-}
-
-data Outcome { code: u8, printed: Text = "", logged: List<Text> = [] }
-
-fn run_demo(arguments: Str, void: Str? = none) -> Outcome {
-  var stdout = FakeStdout.new(), log = FakeLog.new()
-  var env = FakeEnv { arguments: arguments.words().map(word => copy word) }
-  if void is some(word) { env.arguments.append(["--void", word]) }
-  code = with Env = take env, Log = edit log, Stdout, Console = edit stdout { main() }
-  Outcome { code, printed: stdout.out.utf8_lossy(), logged: log.lines }
+test "lost tickets are reported even if the press then stops at a serial" {
+  outcome = run_demo("--first 999999999999", is_output_lost: true)
+  expect outcome.code == 101
+  expect outcome.logged.last() == "The program couldn't write its standard output."
 }
 
 test "sheets are cut and stacked, with an empty line between them" {
@@ -114,6 +125,27 @@ test "a spare ticket shows the word" {
     == Outcome { code: 0, printed: "{one_and_two}\n{three}{spare}" }
 }
 
+test "the word may fill the stub's field, and no more" {
+  job = "--first 1 --count 2 --up 2 --book 25"
+  spare = """
+    .--------------------.----------------------------------.
+    | STUB               :   * *  HARVEST FAIR RAFFLE  * *  |
+    | Name _____________ :      Keep this half to claim     |
+    | No. NOT FOR RESALE :       No. **NOT FOR RESALE       |
+    '--------------------'----------------------------------'
+
+    """
+
+  sheets = [1, 2].map(first => run_demo("--first {first} --count 1").printed + spare)
+  expect run_demo(job, void: "NOT FOR RESALE") == Outcome { code: 0, printed: sheets.join("\n") }
+  expect run_demo(job, void: "NOT FOR RESALE!") == Outcome {
+    code: 1,
+    logged: [
+      "the job was refused: position 1, field 0: the word needs 15 bytes, and its field has 14",
+    ],
+  }
+}
+
 test "the word may be empty, begin with a dash or be outside ASCII" {
   job = "--first 1 --count 3 --up 2"
   expect run_demo(job, void: "") == run_demo(job)
@@ -185,41 +217,4 @@ test "whatever byte is in the word, every ticket is five whole lines, or none is
 test "a word needs sheets, even if it's empty" {
   outcome = run_demo("", void: each("VOID", ""))
   expect outcome.code == 2 and outcome.printed == ""
-}
-
-test "a roll may start at zero" {
-  outcome = run_demo("--first 0 --count 1")
-  expect outcome.code == 0 and outcome.printed.lines().size == 5
-  expect outcome.printed.contains("| No. 0000-0000      :       No. ***************0       |")
-}
-
-test "a roll may start at the largest value, though it won't fit" {
-  expect run_demo("--first 18446744073709551615 --count 0") == Outcome { code: 0 }
-  expect run_demo("--first 18446744073709551615 --count 1") == Outcome {
-    code: 1,
-    logged: [
-      "the press stopped at ticket 18446744073709551615: the number needs 24 bytes, and its field has 14",
-    ],
-  }
-}
-
-test "the word may fill the stub's field, and no more" {
-  job = "--first 1 --count 2 --up 2 --book 25"
-  spare = """
-    .--------------------.----------------------------------.
-    | STUB               :   * *  HARVEST FAIR RAFFLE  * *  |
-    | Name _____________ :      Keep this half to claim     |
-    | No. NOT FOR RESALE :       No. **NOT FOR RESALE       |
-    '--------------------'----------------------------------'
-
-    """
-
-  sheets = [1, 2].map(first => run_demo("--first {first} --count 1").printed + spare)
-  expect run_demo(job, void: "NOT FOR RESALE") == Outcome { code: 0, printed: sheets.join("\n") }
-  expect run_demo(job, void: "NOT FOR RESALE!") == Outcome {
-    code: 1,
-    logged: [
-      "the job was refused: position 1, field 0: the word needs 15 bytes, and its field has 14",
-    ],
-  }
 }
