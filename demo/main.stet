@@ -37,17 +37,26 @@ const artwork = """
 
   """
 
-const stub_at = artwork.find_bytes("SSS") else panic("the stub has no field")
-const stub_size = 14
-const stub_format = Format(min_digits: 8, groups: Groups { size: 4, separator: '-' }, align: :left)
+const stub = Field {
+  offset: artwork.find_bytes("SSS") else panic("the stub has no field"),
+  size: 14,
+  format: Format(min_digits: 8, groups: Groups { size: 4, separator: '-' }, align: :left),
+}
 
-const ticket_at = artwork.find_bytes("TTT") else panic("the ticket has no field")
-const ticket_size = 16
-const ticket_format = Format(groups: Groups { size: 3, separator: ',' }, fill: '*')
+const ticket = Field {
+  offset: artwork.find_bytes("TTT") else panic("the ticket has no field"),
+  size: 16,
+  format: Format(groups: Groups { size: 3, separator: ',' }, fill: '*'),
+}
 
+// As a loop over the fields, this would run a third more instructions.
 fn stamp(edit buffer: [u8], number: u64) {
-  stub_format.write(edit buffer[stub_at..stub_at + stub_size], number)
-  ticket_format.write(edit buffer[ticket_at..ticket_at + ticket_size], number)
+  write_serial(stub, edit buffer, number)
+  write_serial(ticket, edit buffer, number)
+}
+
+inline fn write_serial(field: Field, edit buffer: [u8], number: u64) {
+  field.format.write(edit buffer[field.offset..field.offset + field.size], number)
 }
 
 fn print_roll(run: Run, print: fn([u8]) fails io.Error) -> u8 {
@@ -68,13 +77,11 @@ fn print_roll(run: Run, print: fn([u8]) fails io.Error) -> u8 {
 // The tickets on a sheet are one under another, since each ends with a newline.
 fn fields_at(position: Size) -> List<Field> {
   top = position * artwork.size
-  [
-    Field { offset: top + stub_at, size: stub_size, format: stub_format },
-    Field { offset: top + ticket_at, size: ticket_size, format: ticket_format },
-  ]
+  [Field { ..stub, offset: top + stub.offset }, Field { ..ticket, offset: top + ticket.offset }]
 }
 
-fn print_sheets(run: Run, up: Up, print: fn([u8]) fails io.Error) -> u8 {
+// `simd` gives the stamping here a copy for newer processors, which runs fewer instructions.
+simd fn print_sheets(run: Run, up: Up, print: fn([u8]) fails io.Error) -> u8 {
   var buffer = artwork.repeat(up).into_bytes()
   order: Order = if run.book is some(size) { :cut_and_stack(Books { size }) } else { :across }
   word = word_of(run.void)
