@@ -15,10 +15,8 @@ data Run {
 }
   where up is not none or book is none, "--book needs --up",
     up is not none or void is none, "--void needs --up",
-    not word_of(void).any(byte => byte is 0..=31 | 127),
-    "--void can't have a control byte, such as a newline or a tab",
-    up is not none or count == 0 or count - 1 <= u64.max_value() - first,
-    "the serials would run past 64 bits"
+    not has_control_byte(void), "--void can't have a control byte, such as a newline or a tab",
+    up is not none or is_within_64_bits(first, count), "the serials would run past 64 bits"
 
 type Up = Int where 1 <= it <= 64
 
@@ -26,6 +24,13 @@ Run is cli.Cli { void as "--void WORD" }
 
 // The word needn't be UTF-8.
 fn word_of(void: cli.AnyText?) -> List<u8> { system.raw_name_bytes(void?.text() else "") }
+
+fn has_control_byte(void: cli.AnyText?) -> Bool { word_of(void).any(byte => byte is 0..=31 | 127) }
+
+// Only a roll needs this, since a job checks its own serials.
+fn is_within_64_bits(first: u64, count: u64) -> Bool {
+  count == 0 or count - 1 <= u64.max_value() - first
+}
 
 // The stub's serial goes in place of the S's, and the ticket's in place of the T's.
 const artwork = """
@@ -102,6 +107,9 @@ simd fn print_sheets(run: Run, up: Up, print: fn([u8]) fails io.Error) -> u8 {
 fn main() -> u8 {
   run = cli.read<Run>("demo") catch e { return cli.report(e) }
   var code: u8 = 0
+
+  // This `print` fails as soon as output is lost, which stops the press on a full disk. With
+  // `Console.print`, it would run on to the last ticket.
   io.with_stdout(print => {
     code = if run.up is some(up) { print_sheets(run, up, print) } else { print_roll(run, print) }
   }) catch io.Error(_) {
