@@ -2,11 +2,11 @@
 
 part looped, proofs/formats
 
+import ./blocks
 import ./digits
 import ./padding { pad }
 import ./shuffled
 import ./texts { Align, GroupSize, Groups, Mark, Width, text_byte, text_width }
-import ./blocks
 
 // A number needs more bytes than its field has.
 pub data TooNarrow { needed: Int, available: Size }

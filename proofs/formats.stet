@@ -23,6 +23,7 @@ proof fn group_bytes(number: u64, groups: Groups, done: Int) {
   }
 }
 
+// Jobs need this, and can't import the front, where callers have it as `smaller_is_no_wider`.
 pub proof fn widths_keep_order(format: Format, smaller: u64, number: u64) {
   require smaller <= number
   claim format.width(smaller) <= format.width(number)
